@@ -1,0 +1,18 @@
+# Notes
+
+## Open questions
+- SPEC.md doesn't say how the sample turns over. It's a sliding window here: every tree holds the
+  same latest records, and the oldest leaves first. A sample that decays at random would remember
+  further back in the same memory.
+- SPEC.md doesn't say whether an odd record is learned. It is, so that a lasting change becomes the
+  new normal, and isn't flagged for ever.
+
+## Rules that must always hold
+1. Scoring a record never changes the forest.
+2. Every node's count and bounding box match the points beneath it exactly, including duplicates.
+3. Every tree holds the latest records and no others.
+4. Nothing is flagged during warm-up, and after that a flag depends only on the record's score and
+   on earlier scores.
+5. A record is always scored before it's learned, so it can't make itself look normal.
+6. The breakdown by dimension adds up to the score.
+7. A call that's refused changes nothing.

@@ -1,0 +1,3 @@
+// Scores how unusual each record in a stream is, with a random cut forest over the latest records.
+
+pub module
