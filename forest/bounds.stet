@@ -1,0 +1,114 @@
+// Bounding boxes, and the random cuts that separate a point from one.
+
+pub type Coordinate = F64 where it.is_finite()
+pub type Point = List<Coordinate>
+
+// A random number, drawn uniformly.
+pub type Draw = F64 where 0.0 <= it < 1.0
+
+// One dimension of a bounding box. Both ends are included.
+pub data Range { low: Coordinate, high: Coordinate }
+
+// A point goes to the left of a cut if it's at or below the cut's position.
+pub data Cut { dimension: Size, position: F64 }
+
+// What a random cut would do to a box that has been stretched to reach a point. It's chosen
+// uniformly along all the box's sides laid end to end, and separates the point if it falls in a
+// gap.
+pub data Stretch {
+  gaps: F64,   // How far the point is outside the box, summed over the dimensions.
+  sides: F64,  // The sum of the stretched box's sides, which includes the gaps.
+  zoom: F64,   // What the coordinates were multiplied by, to keep those sums finite.
+}
+
+pub fn Cut.sends_left(self, point: [Coordinate]) -> Bool { point[@dimension] <= @position }
+
+pub fn Range.has(self, x: Coordinate) -> Bool { @low <= x <= @high }
+
+// Returns how far x is outside the range, or 0 if it's inside.
+pub fn Range.gap(self, x: Coordinate, zoom: F64) -> F64 {
+  if x < @low { @low * zoom - x * zoom } else if x > @high { x * zoom - @high * zoom } else { 0.0 }
+}
+
+// Returns the box that holds just one point.
+pub fn around(point: [Coordinate]) -> List<Range> { point.map(x => Range { low: x, high: x }) }
+
+pub fn encloses(box: [Range], point: [Coordinate]) -> Bool {
+  require point.size == box.size
+
+  every d in 0..box.size { box[d].has(point[d]) }
+}
+
+// Makes `box` the smallest one that holds both of the others.
+pub fn fit(edit box: [Range], a: [Range], b: [Range]) {
+  require a.size == box.size, b.size == box.size
+
+  for d in 0..box.size {
+    box[d] = Range {
+      low: if a[d].low < b[d].low { a[d].low } else { b[d].low },
+      high: if a[d].high > b[d].high { a[d].high } else { b[d].high },
+    }
+  }
+}
+
+// This is 2^-64. No list is long enough for its sides to overflow at this zoom.
+const zoomed_out = 1.0 / 18_446_744_073_709_551_616.0
+
+pub fn stretch(box: [Range], point: [Coordinate]) -> Stretch {
+  actual = stretch_at(box, point, 1.0)
+  if actual.sides.is_finite() { actual } else { stretch_at(box, point, zoomed_out) }
+}
+
+fn stretch_at(box: [Range], point: [Coordinate], zoom: F64) -> Stretch {
+  require point.size == box.size
+
+  var gaps = 0.0, sides = 0.0
+  for d, range in box {
+    gap = range.gap(point[d], zoom)
+    gaps += gap
+    sides += gap + (range.high * zoom - range.low * zoom)
+  }
+
+  Stretch { gaps, sides, zoom }
+}
+
+// Returns the chance that the cut separates the point from the box.
+pub fn Stretch.chance(self) -> F64 {
+  if @gaps == 0.0 { 0.0 } else { @gaps / @sides }
+}
+
+// Returns the cut that's a fraction of the way along the gaps between a box and a point outside it.
+pub fn separating_cut(box: [Range], point: [Coordinate], fraction: F64) -> Cut {
+  require point.size == box.size, not encloses(box, point)
+
+  Stretch { gaps, zoom, .. } = stretch(box, point)
+
+  // If rounding takes the fraction past the end of the last gap, that gap is the one that's cut.
+  var dimension = 0, depth = 0.0, ahead = fraction * gaps
+  for d, range in box {
+    if range.has(point[d]) { continue }
+    gap = range.gap(point[d], zoom)
+    (dimension, depth) = (d, ahead / gap)
+    if ahead < gap { break }
+    ahead -= gap
+  }
+
+  range = box[dimension]
+  x = point[dimension]
+  position = if x < range.low {
+    between(x, range.low, depth)
+  } else {
+    between(range.high, x, depth)
+  }
+
+  Cut { dimension, position }
+}
+
+// Returns the position that's a fraction of the way from low to high. It's always below high, even
+// after rounding, since a cut at high would send both ends to the left.
+fn between(low: Coordinate, high: Coordinate, fraction: F64) -> F64 {
+  require low < high
+
+  position = low * (1.0 - fraction) + high * fraction  // `high - low` could overflow.
+  if low <= position < high { position } else { low }
+}
