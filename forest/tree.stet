@@ -1,0 +1,56 @@
+// A random cut tree, after Guha, Mishra, Roy and Schrijvers, "Robust Random Cut Forest Based
+// Anomaly Detection on Streams" (2016). A tree is its root node, and always holds a point.
+
+import ./bounds { Coordinate, Cut, Draw, Range }
+
+// A node with no branch is a leaf, which holds `count` copies of the one point in its box.
+pub type Node { pub readonly count: Size, pub readonly box: List<Range>, branch: Box<Branch>? }
+
+type Branch { cut: Cut, left: Node, right: Node }
+
+pub fn leaf(point: [Coordinate]) -> Node {
+  Node { count: 1, box: bounds.around(point), branch: none }
+}
+
+fn join(cut: Cut, take left: Node, take right: Node) -> Node {
+  var box = copy left.box
+  bounds.fit(edit box, left.box, right.box)
+  Node { count: left.count + right.count, box, branch: Box.of(Branch { cut, left, right }) }
+}
+
+// Adds a point, so that the tree is distributed as one that was built from all its points at once.
+//
+// The paper draws a new number at each level. One is enough, since a uniform draw is still uniform
+// within whichever side of a chance it fell on, and can be stretched out for the next choice.
+pub fn Node.insert(edit self, point: [Coordinate], draw: F64) {
+  require point.size == @box.size
+
+  var rest = draw
+  if not bounds.encloses(@box, point) {
+    chance = bounds.stretch(@box, point).chance()
+    if @branch is none or draw < chance {
+      @split_off(point, bounds.separating_cut(@box, point, draw / chance))
+      return
+    }
+
+    rest = (draw - chance) / (1.0 - chance)
+  }
+
+  if edit @branch is some(branch) {
+    if branch.cut.sends_left(point) {
+      branch.left.insert(point, rest)
+    } else {
+      branch.right.insert(point, rest)
+    }
+
+    bounds.fit(edit @box, branch.left.box, branch.right.box)
+  }
+
+  @count += 1
+}
+
+// Makes the point a sibling of all that this node holds.
+fn Node.split_off(edit self, point: [Coordinate], cut: Cut) {
+  others = replace(edit self, leaf(point))
+  self = if cut.sends_left(point) { join(cut, self, others) } else { join(cut, others, self) }
+}

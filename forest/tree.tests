@@ -1,0 +1,71 @@
+import random
+import ./bounds { Point }
+
+// With so few values, generated points are often duplicates, or share a coordinate.
+type Spot = u8 where it < 9
+
+fn point_at(spot: Spot) -> Point { [F64(spot / 3), F64(spot % 3)] }
+
+fn grow(points: [Point], edit rng: random.Rng) -> Node {
+  var tree = leaf(points[0])
+  for point in points[1..] { tree.insert(point, rng.float()) }
+  tree
+}
+
+// Returns the points beneath a node, and checks every count, box and cut against them on the way.
+fn audit(node: Node) -> List<Point> {
+  var points = List<Point>()
+  if node.branch is some(branch) {
+    (left, right) = (audit(branch.left), audit(branch.right))
+    expect left.all(point => point[branch.cut.dimension] <= branch.cut.position)
+    expect right.all(point => point[branch.cut.dimension] > branch.cut.position)
+    points = left + right
+  } else {
+    points = List.filled(node.count, node.box.map(range => range.low))
+  }
+
+  expect node.count == points.size and node.count > 0
+  for d, range in node.box {
+    column = points.map(point => point[d])
+    expect column.min() == range.low and column.max() == range.high
+  }
+
+  points
+}
+
+test "duplicates share a leaf" {
+  var tree = leaf([1.0, 0.0])
+  tree.insert([1.0, 0.0], 0.5)
+  tree.insert([1.0, -0.0], 0.5)
+  expect tree.count == 3 and tree.branch is none
+}
+
+test "a tree holds just what was inserted" (first: Spot, more: List<(Spot, Draw)>) {
+  var tree = leaf(point_at(first)), model = List.filled(1, point_at(first))
+  for (spot, draw) in more {
+    tree.insert(point_at(spot), draw)
+    model.push(point_at(spot))
+    expect audit(tree).sorted() == model.sorted()
+  }
+}
+
+// Counts how often the root's cut falls in each unit of the sides of the box from (0, 0) to (6, 2).
+// A tree that's built at once would cut each of the eight as often as the others.
+fn expect_even_root_cuts(make: fn() -> Node) {
+  var hits = [0; 8]
+  for _ in 0..8000 {
+    tree = make()
+    cut = tree.branch?.cut else panic("the tree has distinct points")
+    hits[6 * cut.dimension + (cut.position.to_int() else panic("the cut is in the box"))] += 1
+  }
+
+  expect hits.all(count => 880 < count < 1120)  // That's four standard deviations.
+}
+
+const corners: List<Point> = [[0.0, 0.0], [1.0, 2.0], [2.0, 1.0], [6.0, 1.0]]
+
+test "the order of insertion doesn't bias the cuts" {
+  var rng = random.new(1)
+  points = each(corners, corners.reversed())
+  expect_even_root_cuts(() => grow(points, edit rng))
+}
