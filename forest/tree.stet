@@ -54,3 +54,29 @@ fn Node.split_off(edit self, point: [Coordinate], cut: Cut) {
   others = replace(edit self, leaf(point))
   self = if cut.sends_left(point) { join(cut, self, others) } else { join(cut, others, self) }
 }
+
+// Removes one copy of a point that the tree holds, and that isn't its last point.
+pub fn Node.remove(edit self, point: [Coordinate]) {
+  require point.size == @box.size, @count > 1
+
+  if edit @branch is some(branch) {
+    is_left = branch.cut.sends_left(point)
+    edit child = if is_left { branch.left } else { branch.right }
+    if child.count == 1 {
+      @collapse(keep_left: not is_left)
+      return
+    }
+
+    child.remove(point)
+    bounds.fit(edit @box, branch.left.box, branch.right.box)
+  }
+
+  @count -= 1
+}
+
+// Replaces this node with one of its children.
+fn Node.collapse(edit self, keep_left: Bool) {
+  branch = @branch.take() else panic("only a node with a branch is collapsed")
+  Branch { left, right, .. } = take branch.value
+  self = if keep_left { left } else { right }
+}

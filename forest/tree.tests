@@ -40,13 +40,48 @@ test "duplicates share a leaf" {
   expect tree.count == 3 and tree.branch is none
 }
 
-test "a tree holds just what was inserted" (first: Spot, more: List<(Spot, Draw)>) {
+test "a box only shrinks when the last copy of a point on its edge is removed" {
+  var rng = random.new(1), tree = grow([[0.0], [1.0], [9.0], [9.0]], edit rng)
+  tree.remove([9.0])
+  expect tree.count == 3 and tree.box == [Range { low: 0.0, high: 9.0 }]
+  tree.remove([9.0])
+  expect tree.count == 2 and tree.box == [Range { low: 0.0, high: 1.0 }]
+}
+
+// A removal's number picks one of the points that the tree holds.
+type Step = insert(Spot, Draw) | remove(u8)
+
+test "a tree holds just what was inserted and not removed" (first: Spot, steps: List<Step>) {
   var tree = leaf(point_at(first)), model = List.filled(1, point_at(first))
-  for (spot, draw) in more {
-    tree.insert(point_at(spot), draw)
-    model.push(point_at(spot))
+  for step in steps {
+    match step {
+      :insert(spot, draw) => {
+        tree.insert(point_at(spot), draw)
+        model.push(point_at(spot))
+      }
+      :remove(pick) => if model.size > 1 { tree.remove(model.remove(Int(pick) % model.size)) }
+    }
+
     expect audit(tree).sorted() == model.sorted()
   }
+}
+
+test "boxes are exact for any floats" (
+  first: [Coordinate; 2],
+  more: List<([Coordinate; 2], Draw)>,
+) {
+  var tree = leaf(first)
+  for (point, draw) in more {
+    tree.insert(point, draw)
+    expect audit(tree).has(copy point[..])
+  }
+
+  for (point, _) in more {
+    tree.remove(point)
+    _ = audit(tree)
+  }
+
+  expect tree == leaf(first)
 }
 
 // Counts how often the root's cut falls in each unit of the sides of the box from (0, 0) to (6, 2).
@@ -68,4 +103,13 @@ test "the order of insertion doesn't bias the cuts" {
   var rng = random.new(1)
   points = each(corners, corners.reversed())
   expect_even_root_cuts(() => grow(points, edit rng))
+}
+
+test "a point that has been removed doesn't bias the cuts" {
+  var rng = random.new(2)
+  expect_even_root_cuts(() => {
+    var tree = grow([[3.0, 20.0]] + corners, edit rng)
+    tree.remove([3.0, 20.0])
+    tree
+  })
 }
