@@ -80,3 +80,39 @@ fn Node.collapse(edit self, keep_left: Bool) {
   Branch { left, right, .. } = take branch.value
   self = if keep_left { left } else { right }
 }
+
+// Adds up how much the point would displace if it were inserted, averaged over every draw.
+//
+// This is the paper's collusive displacement. Each cut above the point's leaf has a ratio, which is
+// the points on its far side for each one on the point's side, and the best ratio counts. So an odd
+// point can't hide among a few others like it. The ratio is credited to that cut's dimension.
+pub fn Node.add_displacement(self, point: [Coordinate], edit by_dimension: [F64]) {
+  require point.size == @box.size, by_dimension.size == @box.size
+
+  var node: read Node = self
+  var reach = 1.0  // The chance that the point isn't cut off above this node.
+  var best_ratio = 0.0, best_dimension = 0
+  loop {
+    // A new cut here would leave the point alone, with all of this node on the far side.
+    stretch = bounds.stretch(node.box, point)
+    chance = stretch.chance()
+    if F64(node.count) < best_ratio {
+      by_dimension[best_dimension] += reach * chance * best_ratio
+    } else if chance > 0.0 {
+      for d, range in node.box {
+        chance_here = range.gap(point[d], stretch.zoom) / stretch.sides
+        by_dimension[d] += reach * chance_here * F64(node.count)
+      }
+    }
+
+    reach *= 1.0 - chance
+    branch = node.branch else break
+    near = if branch.cut.sends_left(point) { branch.left } else { branch.right }
+    ratio = F64(node.count - near.count) / F64(near.count + 1)
+    if ratio >= best_ratio { (best_ratio, best_dimension) = (ratio, branch.cut.dimension) }
+    node = near
+  }
+
+  // A duplicate is never cut off, and joins the leaf.
+  by_dimension[best_dimension] += reach * best_ratio
+}

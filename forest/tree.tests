@@ -113,3 +113,62 @@ test "a point that has been removed doesn't bias the cuts" {
     tree
   })
 }
+
+fn displacement(tree: Node, point: [Coordinate]) -> List<F64> {
+  var by_dimension = List.filled(point.size, 0.0)
+  tree.add_displacement(point, edit by_dimension)
+  by_dimension
+}
+
+test "a point displaces everything that it's cut off from" {
+  var rng = random.new(1)
+  tree = grow(List.filled(5, [0.0, 0.0]), edit rng)
+  expect displacement(tree, [0.0, 0.0]) == [0.0, 0.0]
+  expect displacement(tree, [1.0, -3.0]) == [1.25, 3.75]
+}
+
+test "a twin in the tree only halves an odd point's displacement" {
+  var rng = random.new(1), tree = grow(List.filled(10, [0.0, 0.0]), edit rng)
+  expect displacement(tree, [0.0, 7.0]) == [0.0, 10.0]
+  tree.insert([0.0, 7.0], 0.5)
+  expect displacement(tree, [0.0, 7.0]) == [0.0, 5.0]
+}
+
+// Lists the dimension and the ratio of each cut above a point that's in the tree, deepest first.
+fn cuts_above(node: Node, point: Point) -> List<(Int, F64)> {
+  branch = node.branch else return []
+  (near, far) = if point[branch.cut.dimension] <= branch.cut.position {
+    (branch.left, branch.right)
+  } else {
+    (branch.right, branch.left)
+  }
+
+  cuts_above(near, point) + [(Int(branch.cut.dimension), F64(far.count) / F64(near.count))]
+}
+
+// This follows the paper's definition: really insert the point, and measure the tree.
+fn displacement_by_inserting(tree: Node, point: Point, trials: Int) -> List<F64> {
+  var means = List.filled(point.size, 0.0)
+  for trial in 0..trials {
+    var grown = copy tree
+    grown.insert(point, (F64(trial) + 0.5) / F64(trials))
+    (dimension, ratio) = cuts_above(grown, point).max_by(cut => cut.1) else continue
+    means[dimension] += ratio / F64(trials)
+  }
+
+  means
+}
+
+test "the displacement is the mean of what real insertions displace" {
+  var rng = random.new(each(0..12))
+
+  // Most points are in one corner, so that the best cut is often well above the leaf.
+  points: List<Point> = List.filled_by(14, i => {
+    [F64(rng.below(if i < 11 { 3 } else { 12 })), F64(rng.below(3))]
+  })
+
+  tree = grow(points, edit rng)
+  point: Point = each(points[0], points[13], [10.5, 1.0], [-2.0, 6.0], [0.5, 1.5])
+  measured = displacement_by_inserting(tree, point, 1000)
+  for d, expected in displacement(tree, point) { expect (measured[d] - expected).abs() < 0.03 }
+}
