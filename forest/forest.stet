@@ -1,0 +1,47 @@
+// Several random cut trees over one rolling sample of points.
+
+import ./bounds { Coordinate, Draw, Point }
+import ./tree { Node }
+
+pub type Positive = Int where it >= 1
+
+pub type Forest {
+  pub readonly dimensions: Positive,
+  pub readonly tree_count: Positive,
+  pub readonly capacity: Positive,
+  pub readonly sample: Deque<Point>,  // The oldest point is first.
+  trees: List<Node>,                  // There are none until the first point arrives.
+}
+
+pub fn Forest.new(dimensions: Positive, tree_count: Positive, capacity: Positive) -> Forest {
+  Forest { dimensions, tree_count, capacity, sample: Deque(), trees: [] }
+}
+
+// Returns the share of the sample that the point would displace, split by dimension.
+pub fn Forest.displacement(self, point: [Coordinate]) -> List<F64> {
+  require point.size == @dimensions
+
+  var by_dimension = List.filled(@dimensions, 0.0)
+  if @sample.is_empty() { return by_dimension }
+  for root in @trees { root.add_displacement(point, edit by_dimension) }
+  for edit amount in by_dimension { amount /= F64(@tree_count) * F64(@sample.size) }
+  by_dimension
+}
+
+// Adds a point, and forgets the oldest one if the sample was full. Each tree uses one draw.
+pub fn Forest.learn(edit self, take point: Point, draws: [Draw]) {
+  require point.size == @dimensions, draws.size == @tree_count
+
+  oldest = if @sample.size == @capacity { @sample.pop_front() } else { none }
+  if @trees.is_empty() {
+    @trees = List.filled(@tree_count, tree.leaf(point))
+  } else {
+    for i in 0..@trees.size {
+      // Inserting comes first, so that a tree is never empty.
+      @trees[i].insert(point, draws[i])
+      if oldest is some(leaving) { @trees[i].remove(leaving) }
+    }
+  }
+
+  @sample.push_back(point)
+}
