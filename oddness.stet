@@ -1,3 +1,92 @@
-// Scores how unusual each record in a stream is, with a random cut forest over the latest records.
+// Scores how unusual each record in a stream is, with a random cut forest over the latest records,
+// and names the dimensions that are responsible.
 
 pub module
+
+import ./forest/bounds { Coordinate, Draw, Point }
+import ./forest/forest { Forest }
+
+pub type Positive = forest.Positive
+pub type Scale = F64 where it.is_finite() and it > 0.0
+
+// One field of a record. Cuts favor the dimensions whose values spread furthest, so each value is
+// first divided by its scale. Give the size of an ordinary swing, such as a standard deviation.
+pub data Dimension { name: Text, scale: Scale = 1.0 }
+
+pub data Settings {
+  trees: Positive = 50,         // More trees give steadier scores, and take longer.
+  sample_size: Positive = 256,  // How many of the latest records the trees hold.
+}
+
+// The part of a score that's due to cuts in one dimension.
+pub data Contribution { name: Text, amount: F64 }
+
+pub data Verdict {
+  // The share of the sample that the record is cut off from, on average, from 0 to 1.
+  score: F64,
+
+  // The score's parts, in the order of the dimensions.
+  breakdown: List<Contribution>,
+}
+
+// Why a call was refused. It has changed nothing.
+pub type Problem =
+  | wrong_size(Int, Int)  // How many values the record has, and how many it should have.
+  | not_finite(Text)  // This dimension's value is NaN or infinite, or is too large for its scale.
+  | bad_random(F64)  // This random number isn't at least 0 and less than 1.
+
+Problem is Shown {
+  fn text(self) -> Text {
+    match self {
+      :wrong_size(given, wanted) =>
+        "the record has {given.with_noun("value", "values")}, but needs {wanted}"
+      :not_finite(name) => "{name}, divided by its scale, isn't a finite number"
+      :bad_random(number) =>
+        "a random number has to be at least 0 and less than 1, but was {number}"
+    }
+  }
+}
+
+pub type Detector { dimensions: List<Dimension>, forest: Forest }
+
+pub fn Detector.new(dimensions: [Dimension], settings: Settings = Settings {}) -> Detector {
+  require not dimensions.is_empty()
+
+  Detector { dimensions, forest: Forest(dimensions.size, settings.trees, settings.sample_size) }
+}
+
+// Scores a record, and then learns it. The record has a value for each dimension, in their order.
+// `random` is called once for each tree, and returns a uniform number from 0 up to but not
+// including 1.
+pub fn Detector.observe(edit self, record: [F64], random: fn() -> F64) -> Verdict fails Problem {
+  // All that can be refused comes before the first edit.
+  point = @to_point(record)
+  draws = List.filled_by(@forest.tree_count, _ => to_draw(random()))
+
+  verdict = @judge(point)
+  @forest.learn(point, draws)
+  verdict
+}
+
+// Returns what `observe` would, without learning the record. It needs no random numbers, since the
+// score is an average over every way that the record could be inserted.
+pub fn Detector.assess(self, record: [F64]) -> Verdict fails Problem { @judge(@to_point(record)) }
+
+fn Detector.judge(self, point: [Coordinate]) -> Verdict {
+  amounts = @forest.displacement(point)
+  breakdown = List.filled_by(amounts.size, d => {
+    Contribution { name: @dimensions[d].name, amount: amounts[d] }
+  })
+
+  Verdict { score: breakdown.sum(part => part.amount), breakdown }
+}
+
+fn Detector.to_point(self, record: [F64]) -> Point {
+  if record.size != @dimensions.size { fail Problem.wrong_size(record.size, @dimensions.size) }
+  List.filled_by(record.size, d => {
+    Coordinate.of(record[d] / @dimensions[d].scale)
+      else fail Problem.not_finite(@dimensions[d].name)
+  })
+}
+
+fn to_draw(number: F64) -> Draw { Draw.of(number) else fail Problem.bad_random(number) }
