@@ -16,3 +16,10 @@
 5. A record is always scored before it's learned, so it can't make itself look normal.
 6. The breakdown by dimension adds up to the score.
 7. A call that's refused changes nothing.
+
+## Other rules
+- Scores from before the sample is full aren't kept for ranking, since they run high.
+- A score ranks behind the earlier ones that it ties with, so a stream that never changes is never
+  flagged.
+- A record that's scored against an empty sample scores 0.
+- Records are duplicates if they're equal after scaling, and 0 equals -0.

@@ -5,6 +5,7 @@ pub module
 
 import ./forest/bounds { Coordinate, Draw, Point }
 import ./forest/forest { Forest }
+import ./history { History }
 
 pub type Positive = forest.Positive
 pub type Scale = F64 where it.is_finite() and it > 0.0
@@ -16,7 +17,12 @@ pub data Dimension { name: Text, scale: Scale = 1.0 }
 pub data Settings {
   trees: Positive = 50,         // More trees give steadier scores, and take longer.
   sample_size: Positive = 256,  // How many of the latest records the trees hold.
-}
+
+  // A record is flagged if its score ranks in the top `flag_top` against the last `history_size`
+  // scores. So in a steady stream, these defaults flag about one record in 100.
+  history_size: Positive = 500,
+  flag_top: Positive = 5,
+} where flag_top <= history_size
 
 // The part of a score that's due to cuts in one dimension.
 pub data Contribution { name: Text, amount: F64 }
@@ -27,6 +33,11 @@ pub data Verdict {
 
   // The score's parts, in the order of the dimensions.
   breakdown: List<Contribution>,
+
+  // 1 if the score is above all those in the history, 2 if it's above all but one, and so on.
+  // It's none during warm-up.
+  rank: Int?,
+  is_flagged: Bool,
 }
 
 // Why a call was refused. It has changed nothing.
@@ -47,13 +58,26 @@ Problem is Shown {
   }
 }
 
-pub type Detector { dimensions: List<Dimension>, forest: Forest }
+pub type Detector {
+  dimensions: List<Dimension>,
+  forest: Forest,
+  history: History,
+  flag_top: Positive,
+}
 
 pub fn Detector.new(dimensions: [Dimension], settings: Settings = Settings {}) -> Detector {
   require not dimensions.is_empty()
 
-  Detector { dimensions, forest: Forest(dimensions.size, settings.trees, settings.sample_size) }
+  Detector {
+    dimensions,
+    forest: Forest(dimensions.size, settings.trees, settings.sample_size),
+    history: History(settings.history_size),
+    flag_top: settings.flag_top,
+  }
 }
+
+// Warm-up lasts for the first `sample_size` + `history_size` records, and none of them is flagged.
+pub fn Detector.is_warming_up(self) -> Bool { not @history.is_full() }
 
 // Scores a record, and then learns it. The record has a value for each dimension, in their order.
 // `random` is called once for each tree, and returns a uniform number from 0 up to but not
@@ -64,6 +88,9 @@ pub fn Detector.observe(edit self, record: [F64], random: fn() -> F64) -> Verdic
   draws = List.filled_by(@forest.tree_count, _ => to_draw(random()))
 
   verdict = @judge(point)
+
+  // Scores against a part-filled sample run high, and would hide the first odd records.
+  if @forest.is_full() { @history.add(verdict.score) }
   @forest.learn(point, draws)
   verdict
 }
@@ -78,7 +105,9 @@ fn Detector.judge(self, point: [Coordinate]) -> Verdict {
     Contribution { name: @dimensions[d].name, amount: amounts[d] }
   })
 
-  Verdict { score: breakdown.sum(part => part.amount), breakdown }
+  score = breakdown.sum(part => part.amount)
+  rank = @history.rank(score)
+  Verdict { score, breakdown, rank, is_flagged: rank is some(place) and place <= @flag_top }
 }
 
 fn Detector.to_point(self, record: [F64]) -> Point {

@@ -1,10 +1,11 @@
 import random
 
 const plane = [Dimension { name: "x" }, Dimension { name: "y" }]
+const small = Settings { trees: 3, sample_size: 4, history_size: 5, flag_top: 2 }
 
 // Returns a small detector that has seen the origin this many times.
 fn at_origin(count: Int, dimensions: [Dimension] = plane) -> Detector {
-  var detector = Detector(dimensions, Settings { trees: 3, sample_size: 4 })
+  var detector = Detector(dimensions, small)
   for _ in 0..count { _ = detector.observe([0.0, 0.0], () => 0.5) }
   detector
 }
@@ -22,7 +23,7 @@ test "a record is scored before it's learned" {
 }
 
 test "assessing a record changes nothing, and says what observing it will" {
-  var detector = at_origin(each(0, 2, 9))
+  var detector = at_origin(each(0, 2, 6, 12))
   before = copy detector
   verdict = detector.assess([3.0, 1.0])
   expect detector == before
@@ -78,4 +79,38 @@ test "the largest and smallest floats are scored like any others" {
   for _ in 0..4 { _ = detector.observe([-size, -size], () => 0.5) }
   expect detector.observe([size, size], () => 0.5).breakdown.map(part => part.amount) == [0.5, 0.5]
   expect detector.assess([-size, size]).score.is_finite()
+}
+
+test "even the oddest record isn't flagged during warm-up" {
+  count = each(0..12)
+  var detector = at_origin(count)
+  expect detector.is_warming_up() == (count < 4 + 5)
+
+  verdict = detector.observe([1e9, 1e9], () => 0.5)
+  expect verdict.is_flagged == (count >= 4 + 5)
+  expect verdict.rank == if count < 4 + 5 { none } else { 1 }
+}
+
+test "a stream that never changes is never flagged" {
+  var detector = at_origin(0)
+  for _ in 0..30 {
+    expect not detector.observe([7.0, 7.0], () => 0.5).is_flagged
+  }
+}
+
+test "a lasting change is flagged at first, and then becomes normal" {
+  var detector = at_origin(9)
+  verdicts = List.filled_by(6, _ => detector.observe([7.0, 7.0], () => 0.5))
+  expect verdicts.map(verdict => verdict.is_flagged) == [true, true, false, false, false, false]
+  expect verdicts[5].score == 0.0
+}
+
+test "a flag means that the score beats all but a few of the scores before it" (seed: u32) {
+  var detector = at_origin(0), rng = random.new(seed), earlier = List<F64>()
+  for _ in 0..30 {
+    verdict = detector.observe([F64(rng.below(3)), F64(rng.below(2))], () => rng.float())
+    expect verdict.is_flagged
+      == (earlier.size >= 4 + 5 and verdict.score > earlier.last_items(5).sorted()[3])
+    earlier.push(verdict.score)
+  }
 }

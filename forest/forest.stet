@@ -17,6 +17,8 @@ pub fn Forest.new(dimensions: Positive, tree_count: Positive, capacity: Positive
   Forest { dimensions, tree_count, capacity, sample: Deque(), trees: [] }
 }
 
+pub fn Forest.is_full(self) -> Bool { @sample.size == @capacity }
+
 // Returns the share of the sample that the point would displace, split by dimension.
 pub fn Forest.displacement(self, point: [Coordinate]) -> List<F64> {
   require point.size == @dimensions
@@ -32,7 +34,7 @@ pub fn Forest.displacement(self, point: [Coordinate]) -> List<F64> {
 pub fn Forest.learn(edit self, take point: Point, draws: [Draw]) {
   require point.size == @dimensions, draws.size == @tree_count
 
-  oldest = if @sample.size == @capacity { @sample.pop_front() } else { none }
+  oldest = if @is_full() { @sample.pop_front() } else { none }
   if @trees.is_empty() {
     @trees = List.filled(@tree_count, tree.leaf(point))
   } else {
