@@ -40,6 +40,14 @@ pub data Verdict {
   is_flagged: Bool,
 }
 
+// Returns the names of the dimensions that are responsible for the score, largest part first. Those
+// are the ones with at least a third as much as the largest. A score of 0 has none.
+pub fn Verdict.culprits(self) -> List<Text> {
+  parts = @breakdown.filter(part => part.amount > 0.0).sorted_by(part => -part.amount)
+  largest = parts.first() else return []
+  parts.filter(part => 3.0 * part.amount >= largest.amount).map(part => part.name)
+}
+
 // Why a call was refused. It has changed nothing.
 pub type Problem =
   | wrong_size(Int, Int)  // How many values the record has, and how many it should have.

@@ -114,3 +114,11 @@ test "a flag means that the score beats all but a few of the scores before it" (
     earlier.push(verdict.score)
   }
 }
+
+test "the culprits are the dimensions with a large part of the score, largest first" {
+  detector = at_origin(4)
+  expect detector.assess([0.0, 0.0]).culprits() == []
+  expect detector.assess([1.0, 1.0]).culprits() == ["x", "y"]
+  expect detector.assess([1.0, 3.0]).culprits() == ["y", "x"]
+  expect detector.assess([1.0, 4.0]).culprits() == ["y"]
+}

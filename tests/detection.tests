@@ -1,0 +1,56 @@
+// Checks that the detector finds what a person would call odd, in streams of noisy data.
+
+import oddness { Detector, Dimension, Settings }
+import random
+
+const fields = [Dimension { name: "a" }, Dimension { name: "b" }, Dimension { name: "c" }]
+const settings = Settings { trees: 20, sample_size: 128, history_size: 200, flag_top: 4 }
+
+fn warmed_up(edit rng: random.Rng, next: fn(edit random.Rng) -> [F64; 3]) -> Detector {
+  var detector = Detector(fields, settings)
+  while detector.is_warming_up() { _ = detector.observe(next(edit rng), () => rng.float()) }
+  detector
+}
+
+fn noise(edit rng: random.Rng) -> [F64; 3] { [rng.normal(), rng.normal(), rng.normal()] }
+
+// Here a and b rise and fall together, from -2 to 2, and c is unrelated.
+fn linked(edit rng: random.Rng) -> [F64; 3] {
+  level = 4.0 * rng.float() - 2.0
+  [level + 0.05 * rng.normal(), level + 0.05 * rng.normal(), rng.float()]
+}
+
+test "a spike in one field is flagged, and blamed on that field" {
+  var rng = random.new(each(1..4)), detector = warmed_up(edit rng, noise)
+  for d, field in fields {
+    var record = [0.0; 3]
+    record[d] = -8.0
+    verdict = detector.assess(record)
+    expect verdict.is_flagged and verdict.culprits() == [field.name]
+  }
+}
+
+test "a strange combination of normal values is flagged, and blamed on the fields in it" {
+  var rng = random.new(each(1..4)), detector = warmed_up(edit rng, linked)
+  expect not detector.assess([1.5, 1.5, 0.5]).is_flagged
+  expect not detector.assess([-1.5, -1.5, 0.5]).is_flagged
+
+  verdict = detector.assess([1.5, -1.5, 0.5])
+  expect verdict.is_flagged and verdict.culprits().sorted() == ["a", "b"]
+}
+
+test "an odd record is still flagged when its twin is in the sample" {
+  var rng = random.new(each(1..4)), detector = warmed_up(edit rng, noise)
+  for _ in 0..2 {
+    expect detector.observe([0.0, 30.0, 0.0], () => rng.float()).is_flagged
+  }
+}
+
+test "a steady stream is flagged about as often as the settings say" {
+  var rng = random.new(1), detector = warmed_up(edit rng, noise), flags = 0
+  for _ in 0..2000 {
+    if detector.observe(noise(edit rng), () => rng.float()).is_flagged { flags += 1 }
+  }
+
+  expect 25 <= flags <= 55  // 4 in 200 would be 40.
+}
