@@ -31,7 +31,11 @@ pub fn Range.gap(self, x: Coordinate, zoom: F64) -> F64 {
 }
 
 // Returns the box that holds just one point.
-pub fn around(point: [Coordinate]) -> List<Range> { point.map(x => Range { low: x, high: x }) }
+pub fn around(point: [Coordinate]) -> List<Range> {
+  claim is_around(result, point)
+
+  point.map(x => Range { low: x, high: x })
+}
 
 pub fn encloses(box: [Range], point: [Coordinate]) -> Bool {
   require point.size == box.size
@@ -42,6 +46,8 @@ pub fn encloses(box: [Range], point: [Coordinate]) -> Bool {
 // Makes `box` the smallest one that holds both of the others.
 pub fn fit(edit box: [Range], a: [Range], b: [Range]) {
   require a.size == box.size, b.size == box.size
+
+  claim is_fitted(box, a, b)
 
   for d in 0..box.size {
     box[d] = Range {
@@ -81,11 +87,16 @@ pub fn Stretch.chance(self) -> F64 {
 pub fn separating_cut(box: [Range], point: [Coordinate], fraction: F64) -> Cut {
   require point.size == box.size, not encloses(box, point)
 
+  claim separates(result, box, point)
+
   Stretch { gaps, zoom, .. } = stretch(box, point)
 
   // If rounding takes the fraction past the end of the last gap, that gap is the one that's cut.
   var dimension = 0, depth = 0.0, ahead = fraction * gaps
   for d, range in box {
+    invariant (dimension < box.size and not box[dimension].has(point[dimension]))
+      or every earlier in 0..d { box[earlier].has(point[earlier]) }
+
     if range.has(point[d]) { continue }
     gap = range.gap(point[d], zoom)
     (dimension, depth) = (d, ahead / gap)
@@ -109,6 +120,54 @@ pub fn separating_cut(box: [Range], point: [Coordinate], fraction: F64) -> Cut {
 fn between(low: Coordinate, high: Coordinate, fraction: F64) -> F64 {
   require low < high
 
+  claim low <= result < high
+
   position = low * (1.0 - fraction) + high * fraction  // `high - low` could overflow.
   if low <= position < high { position } else { low }
+}
+
+// The claims are written in terms of these definitions, which are never compiled.
+
+pub spec fn is_around(box: [Range], point: [Coordinate]) -> Bool {
+  box.size == point.size
+    and every d, range in box { range.low == point[d] and range.high == point[d] }
+}
+
+// Whether `box` is the smallest one that holds both of the others.
+pub spec fn is_fitted(box: [Range], a: [Range], b: [Range]) -> Bool {
+  a.size == box.size and b.size == box.size and every d, range in box {
+    range.low <= a[d].low
+      and range.low <= b[d].low
+      and (range.low == a[d].low or range.low == b[d].low)
+      and range.high >= a[d].high
+      and range.high >= b[d].high
+      and (range.high == a[d].high or range.high == b[d].high)
+  }
+}
+
+// Whether the cut has the point on one side, and the whole box on the other.
+pub spec fn separates(cut: Cut, box: [Range], point: [Coordinate]) -> Bool {
+  d = cut.dimension
+  d < box.size
+    and d < point.size
+    and (point[d] <= cut.position < box[d].low or box[d].high <= cut.position < point[d])
+}
+
+// Whether the cut has all of one box on its left, and all of the other on its right.
+pub spec fn divides(cut: Cut, left: [Range], right: [Range]) -> Bool {
+  d = cut.dimension
+  d < left.size and d < right.size and left[d].high <= cut.position < right[d].low
+}
+
+// Whether `box` is the smallest one that holds both `before` and the point.
+pub spec fn is_stretched(box: [Range], before: [Range], point: [Coordinate]) -> Bool {
+  before.size == box.size and point.size == box.size and every d, range in box {
+    range.low == (if point[d] < before[d].low { point[d] } else { before[d].low })
+      and range.high == (if point[d] > before[d].high { point[d] } else { before[d].high })
+  }
+}
+
+pub spec fn is_within(inner: [Range], outer: [Range]) -> Bool {
+  inner.size == outer.size
+    and every d, range in inner { outer[d].low <= range.low and range.high <= outer[d].high }
 }

@@ -12,6 +12,12 @@ pub type Forest {
   pub readonly sample: Deque<Point>,  // The oldest point is first.
   trees: List<Node>,                  // There are none until the first point arrives.
 }
+  claim @sample.size <= @capacity and every point in @sample.items() { point.size == @dimensions }
+  claim @trees.size == if @sample.size == 0 { 0 } else { @tree_count }
+  // Every tree holds the sample and nothing else, with each point as often as the sample has it.
+  claim every root in @trees {
+    root.box.size == @dimensions and holds_just(root, @sample.items())
+  }
 
 pub fn Forest.new(dimensions: Positive, tree_count: Positive, capacity: Positive) -> Forest {
   Forest { dimensions, tree_count, capacity, sample: Deque(), trees: [] }
@@ -34,11 +40,21 @@ pub fn Forest.displacement(self, point: [Coordinate]) -> List<F64> {
 pub fn Forest.learn(edit self, take point: Point, draws: [Draw]) {
   require point.size == @dimensions, draws.size == @tree_count
 
+  spec before = old @sample.items()
+  claim identical(
+    @sample.items(),
+    before[if before.size == @capacity { 1 } else { 0 }..] + [old point],
+  )
+
   oldest = if @is_full() { @sample.pop_front() } else { none }
   if @trees.is_empty() {
     @trees = List.filled(@tree_count, tree.leaf(point))
   } else {
     for i in 0..@trees.size {
+      invariant @trees.size == @tree_count and every root in @trees { root.box.size == @dimensions }
+      invariant every j in 0..i { holds_just(@trees[j], @sample.items() + [point]) }
+      invariant every j in i..@trees.size { holds_just(@trees[j], before) }
+
       // Inserting comes first, so that a tree is never empty.
       @trees[i].insert(point, draws[i])
       if oldest is some(leaving) { @trees[i].remove(leaving) }
@@ -46,4 +62,10 @@ pub fn Forest.learn(edit self, take point: Point, draws: [Draw]) {
   }
 
   @sample.push_back(point)
+}
+
+spec fn holds_just(root: Node, points: [Point]) -> Bool {
+  root.count == points.size and every point: Point {
+    root.copies(point) == points.count(other => tree.is_same(other, point))
+  }
 }

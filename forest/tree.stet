@@ -1,18 +1,34 @@
 // A random cut tree, after Guha, Mishra, Roy and Schrijvers, "Robust Random Cut Forest Based
 // Anomaly Detection on Streams" (2016). A tree is its root node, and always holds a point.
 
-import ./bounds { Coordinate, Cut, Draw, Range }
+import ./bounds { Coordinate, Cut, Draw, Point, Range }
 
 // A node with no branch is a leaf, which holds `count` copies of the one point in its box.
 pub type Node { pub readonly count: Size, pub readonly box: List<Range>, branch: Box<Branch>? }
+  // Each node agrees with its children. `matches_its_points` shows what that means for the points
+  // beneath it.
+  claim @count >= 1 and every range in @box { range.low <= range.high }
+  claim if @branch is none {
+    every range in @box { range.low == range.high }
+  }
+  claim if @branch is some(branch) {
+    @count == branch.left.count + branch.right.count
+      and bounds.is_fitted(@box, branch.left.box, branch.right.box)
+      and bounds.divides(branch.cut, branch.left.box, branch.right.box)
+  }
 
 type Branch { cut: Cut, left: Node, right: Node }
 
 pub fn leaf(point: [Coordinate]) -> Node {
+  claim result.count == 1 and bounds.is_around(result.box, point)
+  claim every other: Point { result.copies(other) == one_if_same(other, point) }
+
   Node { count: 1, box: bounds.around(point), branch: none }
 }
 
 fn join(cut: Cut, take left: Node, take right: Node) -> Node {
+  proved require left.box.size == right.box.size and bounds.divides(cut, left.box, right.box)
+
   var box = copy left.box
   bounds.fit(edit box, left.box, right.box)
   Node { count: left.count + right.count, box, branch: Box.of(Branch { cut, left, right }) }
@@ -24,6 +40,11 @@ fn join(cut: Cut, take left: Node, take right: Node) -> Node {
 // within whichever side of a chance it fell on, and can be stretched out for the next choice.
 pub fn Node.insert(edit self, point: [Coordinate], draw: F64) {
   require point.size == @box.size
+
+  claim @count == old @count + 1 and bounds.is_stretched(@box, old @box, point)
+  claim every other: Point {
+    @copies(other) == (old self).copies(other) + one_if_same(other, point)
+  }
 
   var rest = draw
   if not bounds.encloses(@box, point) {
@@ -51,6 +72,13 @@ pub fn Node.insert(edit self, point: [Coordinate], draw: F64) {
 
 // Makes the point a sibling of all that this node holds.
 fn Node.split_off(edit self, point: [Coordinate], cut: Cut) {
+  proved require point.size == @box.size and bounds.separates(cut, @box, point)
+
+  claim @count == old @count + 1 and bounds.is_stretched(@box, old @box, point)
+  claim every other: Point {
+    @copies(other) == (old self).copies(other) + one_if_same(other, point)
+  }
+
   others = replace(edit self, leaf(point))
   self = if cut.sends_left(point) { join(cut, self, others) } else { join(cut, others, self) }
 }
@@ -58,6 +86,12 @@ fn Node.split_off(edit self, point: [Coordinate], cut: Cut) {
 // Removes one copy of a point that the tree holds, and that isn't its last point.
 pub fn Node.remove(edit self, point: [Coordinate]) {
   require point.size == @box.size, @count > 1
+  proved require @copies(point) > 0
+
+  claim @count == old @count - 1 and bounds.is_within(@box, old @box)
+  claim every other: Point {
+    @copies(other) == (old self).copies(other) - one_if_same(other, point)
+  }
 
   if edit @branch is some(branch) {
     is_left = branch.cut.sends_left(point)
@@ -115,4 +149,58 @@ pub fn Node.add_displacement(self, point: [Coordinate], edit by_dimension: [F64]
 
   // A duplicate is never cut off, and joins the leaf.
   by_dimension[best_dimension] += reach * best_ratio
+}
+
+// How many copies of a point are in the leaves beneath this node.
+pub spec fn Node.copies(self, point: [Coordinate]) -> Int {
+  claim 0 <= result <= @count
+  claim if result > 0 {
+    point.size == @box.size and every d, range in @box { range.low <= point[d] <= range.high }
+  }
+
+  if @branch is some(branch) {
+    branch.left.copies(point) + branch.right.copies(point)
+  } else if bounds.is_around(@box, point) {
+    @count
+  } else {
+    0
+  }
+}
+
+pub spec fn one_if_same(a: [Coordinate], b: [Coordinate]) -> Int {
+  if is_same(a, b) { 1 } else { 0 }
+}
+
+pub spec fn is_same(a: [Coordinate], b: [Coordinate]) -> Bool {
+  a.size == b.size and every d, x in a { x == b[d] }
+}
+
+// Lists the points in the leaves beneath this node, with each as often as it's held.
+pub spec fn Node.points(self) -> [Point] {
+  claim every held in result { held.size == @box.size }
+
+  if @branch is some(branch) {
+    branch.left.points() + branch.right.points()
+  } else {
+    range_list(0, @count).map(_ => @box.map(range => range.low))
+  }
+}
+
+// Every node's count and box match the points beneath it exactly, including duplicates.
+pub proof fn matches_its_points(node: Node, point: Point, d: Int) {
+  require 0 <= d < node.box.size
+
+  claim node.count == node.points().size
+  claim node.copies(point) == node.points().count(held => is_same(held, point))
+
+  // No point is outside the box, and some point is on each of its faces.
+  claim every held in node.points() { node.box[d].low <= held[d] <= node.box[d].high }
+
+  claim any held in node.points() { held[d] == node.box[d].low }
+  claim any held in node.points() { held[d] == node.box[d].high }
+
+  if node.branch is some(branch) {
+    matches_its_points(branch.left, point, d)
+    matches_its_points(branch.right, point, d)
+  }
 }
