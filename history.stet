@@ -3,6 +3,7 @@
 import ./forest/forest { Positive }
 
 pub type History { pub readonly capacity: Positive, pub readonly scores: Deque<F64> }
+  claim @scores.size <= @capacity
 
 pub fn History.new(capacity: Positive) -> History { History { capacity, scores: Deque() } }
 

@@ -72,9 +72,16 @@ pub type Detector {
   history: History,
   flag_top: Positive,
 }
+  claim @flag_top <= @history.capacity
+  claim @dimensions.size == @forest.dimensions
+  claim @history.scores.size == 0 or @forest.is_full()
 
 pub fn Detector.new(dimensions: [Dimension], settings: Settings = Settings {}) -> Detector {
   require not dimensions.is_empty()
+
+  claim result.warm_up_left() == settings.sample_size + settings.history_size
+  claim result.forest.sample.size == 0 and identical(result.dimensions, dimensions)
+  claim result.is_set_to(settings)
 
   Detector {
     dimensions,
@@ -85,12 +92,41 @@ pub fn Detector.new(dimensions: [Dimension], settings: Settings = Settings {}) -
 }
 
 // Warm-up lasts for the first `sample_size` + `history_size` records, and none of them is flagged.
-pub fn Detector.is_warming_up(self) -> Bool { not @history.is_full() }
+pub fn Detector.is_warming_up(self) -> Bool {
+  claim result == (@warm_up_left() > 0)
+
+  not @history.is_full()
+}
 
 // Scores a record, and then learns it. The record has a value for each dimension, in their order.
 // `random` is called once for each tree, and returns a uniform number from 0 up to but not
 // including 1.
 pub fn Detector.observe(edit self, record: [F64], random: fn() -> F64) -> Verdict fails Problem {
+  // The verdict is the one from before the record was learned.
+  claim if succeeds { identical(result, (old self).assess(record)) }
+  claim if fails { identical(self, old self) }
+  claim if (old self).accepts(record) { succeeds or fails :bad_random(_) } else { fails }
+  claim if fails :bad_random(number) { not 0.0 <= number < 1.0 }
+
+  // The record joins the sample, and its score joins the history once the sample is full.
+  claim if succeeds {
+    identical(
+      @forest.sample.items(),
+      latest(old @forest.sample.items() + [(old self).to_point(record)], @forest.capacity),
+    )
+  }
+
+  claim if succeeds and (old self).forest.is_full() {
+    identical(
+      @history.scores.items(),
+      latest(old @history.scores.items() + [result.score], @history.capacity),
+    )
+  }
+
+  claim if succeeds { @warm_up_left() == max((old self).warm_up_left() - 1, 0) }
+  claim identical(@dimensions, old @dimensions)
+  claim every settings: Settings { @is_set_to(settings) == (old self).is_set_to(settings) }
+
   // All that can be refused comes before the first edit.
   point = @to_point(record)
   draws = List.filled_by(@forest.tree_count, _ => to_draw(random()))
@@ -105,7 +141,33 @@ pub fn Detector.observe(edit self, record: [F64], random: fn() -> F64) -> Verdic
 
 // Returns what `observe` would, without learning the record. It needs no random numbers, since the
 // score is an average over every way that the record could be inserted.
-pub fn Detector.assess(self, record: [F64]) -> Verdict fails Problem { @judge(@to_point(record)) }
+pub fn Detector.assess(self, record: [F64]) -> Verdict fails Problem {
+  claim succeeds == @accepts(record)
+
+  // Nothing is flagged during warm-up. After it, a record is flagged unless too many of the earlier
+  // scores are as high as its own.
+  claim if succeeds {
+    result.is_flagged
+      == (@warm_up_left() == 0
+        and @history.scores.items().count(earlier => earlier >= result.score) < @flag_top)
+  }
+
+  // A record that's no odder than any in the history is never flagged.
+  claim if succeeds and result.is_flagged {
+    any earlier in @history.scores.items() { not earlier >= result.score }
+  }
+
+  claim if succeeds {
+    identical(result.score, result.breakdown.sum(part => part.amount))
+  }
+
+  claim if succeeds {
+    result.breakdown.size == @dimensions.size
+      and every d, part in result.breakdown { part.name == @dimensions[d].name }
+  }
+
+  @judge(@to_point(record))
+}
 
 fn Detector.judge(self, point: [Coordinate]) -> Verdict {
   amounts = @forest.displacement(point)
@@ -119,6 +181,10 @@ fn Detector.judge(self, point: [Coordinate]) -> Verdict {
 }
 
 fn Detector.to_point(self, record: [F64]) -> Point {
+  claim if succeeds {
+    result.size == record.size and every d, x in result { x == record[d] / @dimensions[d].scale }
+  }
+
   if record.size != @dimensions.size { fail Problem.wrong_size(record.size, @dimensions.size) }
   List.filled_by(record.size, d => {
     Coordinate.of(record[d] / @dimensions[d].scale)
@@ -127,3 +193,26 @@ fn Detector.to_point(self, record: [F64]) -> Point {
 }
 
 fn to_draw(number: F64) -> Draw { Draw.of(number) else fail Problem.bad_random(number) }
+
+// The claims above are written in terms of these definitions, which are never compiled.
+
+// How many more records have to be observed before one can be flagged.
+pub spec fn Detector.warm_up_left(self) -> Int {
+  (@forest.capacity - @forest.sample.size) + (@history.capacity - @history.scores.size)
+}
+
+pub spec fn Detector.accepts(self, record: [F64]) -> Bool {
+  record.size == @dimensions.size
+    and every d, x in record { (x / @dimensions[d].scale).is_finite() }
+}
+
+spec fn Detector.is_set_to(self, settings: Settings) -> Bool {
+  @forest.tree_count == settings.trees
+    and @forest.capacity == settings.sample_size
+    and @history.capacity == settings.history_size
+    and @flag_top == settings.flag_top
+}
+
+spec fn latest<T: Exact>(items: [T], count: Int) -> [T] {
+  if 0 <= count < items.size { items[items.size - count..] } else { items }
+}
