@@ -1,15 +1,17 @@
 // This file is only here for its proofs. The package's users can't import it.
 
-import random
 import ./oddness { Detector, Dimension, Settings }
 
 // Whatever a new detector is given, it flags none of its first `sample_size` + `history_size`
 // records. This returns the position of the first record that's flagged.
+//
+// The claims of `observe` are proved for the closures that it's given here, so this one can return
+// any floats at all, including those that are refused.
 pub fn first_flag(
   dimensions: [Dimension],
   settings: Settings,
   records: [List<F64>],
-  edit rng: random.Rng,
+  edit numbers: Deque<F64>,
 ) -> Int? {
   require not dimensions.is_empty()
 
@@ -19,7 +21,8 @@ pub fn first_flag(
   for at, record in records {
     invariant detector.warm_up_left() == max(settings.sample_size + settings.history_size - at, 0)
 
-    if detector.observe(record, () => rng.float()).is_flagged { return at }
+    verdict = detector.observe(record, () => numbers.pop_front() else F64.nan())
+    if verdict.is_flagged { return at }
   }
 
   none
