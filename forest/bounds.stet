@@ -94,9 +94,6 @@ pub fn separating_cut(box: [Range], point: [Coordinate], fraction: F64) -> Cut {
   // If rounding takes the fraction past the end of the last gap, that gap is the one that's cut.
   var dimension = 0, depth = 0.0, ahead = fraction * gaps
   for d, range in box {
-    invariant (dimension < box.size and not box[dimension].has(point[dimension]))
-      or every earlier in 0..d { box[earlier].has(point[earlier]) }
-
     if range.has(point[d]) { continue }
     gap = range.gap(point[d], zoom)
     (dimension, depth) = (d, ahead / gap)

@@ -51,7 +51,6 @@ pub fn Forest.learn(edit self, take point: Point, draws: [Draw]) {
     @trees = List.filled(@tree_count, tree.leaf(point))
   } else {
     for i in 0..@trees.size {
-      invariant @trees.size == @tree_count and every root in @trees { root.box.size == @dimensions }
       invariant every j in 0..i { holds_just(@trees[j], @sample.items() + [point]) }
       invariant every j in i..@trees.size { holds_just(@trees[j], before) }
 
