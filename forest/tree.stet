@@ -127,6 +127,8 @@ pub fn Node.add_displacement(self, point: [Coordinate], edit by_dimension: [F64]
   var reach = 1.0  // The chance that the point isn't cut off above this node.
   var best_ratio = 0.0, best_dimension = 0
   loop {
+    decreases node.count
+
     // A new cut here would leave the point alone, with all of this node on the far side.
     stretch = bounds.stretch(node.box, point)
     chance = stretch.chance()
