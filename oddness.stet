@@ -43,9 +43,37 @@ pub data Verdict {
 // Returns the names of the dimensions that are responsible for the score, largest part first. Those
 // are the ones with at least a third as much as the largest. A score of 0 has none.
 pub fn Verdict.culprits(self) -> List<Text> {
+  // Every dimension that's responsible is named, and no other is.
+  claim every part in @breakdown { not @blames(part) or result.has(part.name) }
+  claim every name in result {
+    any part in @breakdown { part.name == name and @blames(part) }
+  }
+
+  // The first to be named has the largest part.
+  claim if result.first() is some(name) {
+    any part in @breakdown {
+      part.name == name and every other in @breakdown { not other.amount > part.amount }
+    }
+  }
+
   parts = @breakdown.filter(part => part.amount > 0.0).sorted_by(part => -part.amount)
+  prove every part in @breakdown {
+    not part.amount > 0.0 or any held in parts { identical(held, part) }
+  }
+
+  prove every held in parts {
+    held.amount > 0.0 and any part in @breakdown { identical(held, part) }
+  }
+
   largest = parts.first() else return []
-  parts.filter(part => 3.0 * part.amount >= largest.amount).map(part => part.name)
+  prove every part in parts { -largest.amount <= -part.amount }
+  prove every part in parts { part.amount <= largest.amount }
+  prove every part in @breakdown { not part.amount > largest.amount }
+  prove every part in parts { @blames(part) == (3.0 * part.amount >= largest.amount) }
+  blamed = parts.filter(part => 3.0 * part.amount >= largest.amount)
+  prove 3.0 * largest.amount >= largest.amount
+  prove blamed.size > 0 and identical(blamed[0], largest)
+  blamed.map(part => part.name)
 }
 
 // Why a call was refused. It has changed nothing.
@@ -204,6 +232,11 @@ pub spec fn Detector.warm_up_left(self) -> Int {
 pub spec fn Detector.accepts(self, record: [F64]) -> Bool {
   record.size == @dimensions.size
     and every d, x in record { (x / @dimensions[d].scale).is_finite() }
+}
+
+// Whether a part is above 0, and no other is more than three times as large.
+spec fn Verdict.blames(self, part: Contribution) -> Bool {
+  part.amount > 0.0 and every other in @breakdown { not other.amount > 3.0 * part.amount }
 }
 
 spec fn Detector.is_set_to(self, settings: Settings) -> Bool {
