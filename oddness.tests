@@ -10,6 +10,31 @@ fn at_origin(count: Int, dimensions: [Dimension] = plane) -> Detector {
   detector
 }
 
+test "the defaults are those in the README" {
+  expect Settings {} == Settings { trees: 50, sample_size: 256, history_size: 500, flag_top: 5 }
+  expect Dimension { name: "x" }.scale == 1.0
+}
+
+test "with no settings, a record takes 50 random numbers, and warm-up takes 756 records" {
+  var detector = Detector(plane), records = 0, numbers = 0
+  while detector.is_warming_up() {
+    records += 1
+    _ = detector.observe([0.0, 0.0], () => {
+      numbers += 1
+      0.5
+    })
+
+    expect numbers == 50 * records
+  }
+
+  expect records == 756
+}
+
+test "a detector can't be set up with numbers that make no sense" {
+  expect Positive.of(0) is none and Positive.of(1) == 1
+  expect Scale.of(each(0.0, -1.0, F64.infinity(), F64.nan())) is none
+}
+
 test "the first record has nothing to stand out from" {
   expect at_origin(0).assess([5.0, 5.0]).score == 0.0
 }
