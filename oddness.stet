@@ -180,6 +180,19 @@ pub fn Detector.assess(self, record: [F64]) -> Verdict fails Problem {
         and @history.scores.items().count(earlier => earlier >= result.score) < @flag_top)
   }
 
+  // There's a rank just when warm-up is over. It counts the record itself, and the scores in the
+  // full history that are as high as its own. The flag agrees with it.
+  claim if succeeds { (result.rank is none) == (@warm_up_left() > 0) }
+  claim if succeeds and result.rank is some(place) {
+    @history.scores.size == @history.capacity
+      and place == 1 + @history.scores.items().count(earlier => earlier >= result.score)
+      and 1 <= place <= @history.capacity + 1
+  }
+
+  claim if succeeds {
+    result.is_flagged == (result.rank is some(place) and place <= @flag_top)
+  }
+
   // A record that's no odder than any in the history is never flagged.
   claim if succeeds and result.is_flagged {
     any earlier in @history.scores.items() { not earlier >= result.score }

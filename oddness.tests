@@ -140,6 +140,17 @@ test "a flag means that the score beats all but a few of the scores before it" (
   }
 }
 
+test "a rank is the score's place among the scores before it, behind any that tie" (seed: u32) {
+  var detector = at_origin(0), rng = random.new(seed), earlier = List<F64>()
+  for _ in 0..30 {
+    verdict = detector.observe([F64(rng.below(3)), F64(rng.below(2))], () => rng.float())
+    standings = earlier.last_items(5).sorted().reversed()
+    place = 1 + (standings.find_where(score => score < verdict.score) else 5)
+    expect verdict.rank == if earlier.size < 4 + 5 { none } else { place }
+    earlier.push(verdict.score)
+  }
+}
+
 test "the culprits are the dimensions with a large part of the score, largest first" {
   detector = at_origin(4)
   expect detector.assess([0.0, 0.0]).culprits() == []

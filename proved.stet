@@ -27,3 +27,13 @@ pub fn first_flag(
 
   none
 }
+
+// A record that scores at least as high as another never ranks behind it, or misses a flag that the
+// other would get.
+pub proof fn odder_ranks_no_worse(detector: Detector, odder: [F64], other: [F64]) {
+  claim if detector.assess(odder) returns high and detector.assess(other) returns low {
+    if high.score >= low.score and low.rank is some(behind) {
+      high.rank is some(ahead) and ahead <= behind and (high.is_flagged or not low.is_flagged)
+    }
+  }
+}
