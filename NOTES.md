@@ -24,4 +24,4 @@
 - A record that's scored against an empty sample scores 0.
 - Records are duplicates if they're equal after scaling, and 0 equals -0.
 - Random numbers that are in range but not uniform, such as a constant, aren't refused. They give
-  poor scores, and can make a tree as deep as the sample is large.
+  poor scores, and can make a tree as deep as the sample is large, which only slows it down.

@@ -1,6 +1,8 @@
 // A random cut tree, after Guha, Mishra, Roy and Schrijvers, "Robust Random Cut Forest Based
 // Anomaly Detection on Streams" (2016). A tree is its root node, and always holds a point.
 
+part trail
+
 import ./bounds { Coordinate, Cut, Draw, Point, Range }
 
 // A node with no branch is a leaf, which holds `count` copies of the one point in its box.
@@ -19,6 +21,13 @@ pub type Node { pub readonly count: Size, pub readonly box: List<Range>, branch:
 
 type Branch { cut: Cut, left: Node, right: Node }
 
+// A tree can be as deep as it has points, so a recursion over a large one could overflow the stack.
+// Edits go down by a Trail until a node holds at most this many, and recurse from there, which is
+// faster. The limit leaves room for the default sample, and only tests pass a lower one.
+const max_recursion = 300
+
+pub type RecursionLimit = Int where 1 <= it <= max_recursion
+
 pub fn leaf(point: [Coordinate]) -> Node {
   claim result.count == 1 and bounds.is_around(result.box, point)
   claim every other: Point { result.copies(other) == one_if_same(other, point) }
@@ -35,39 +44,82 @@ fn join(cut: Cut, take left: Node, take right: Node) -> Node {
 }
 
 // Adds a point, so that the tree is distributed as one that was built from all its points at once.
-//
-// The paper draws a new number at each level. One is enough, since a uniform draw is still uniform
-// within whichever side of a chance it fell on, and can be stretched out for the next choice.
-pub fn Node.insert(edit self, point: [Coordinate], draw: F64) {
+pub fn Node.insert(
+  edit self,
+  point: [Coordinate],
+  draw: F64,
+  limit: RecursionLimit = max_recursion,
+) {
   require point.size == @box.size
+
+  claim @count == old @count + 1 and @box.size == point.size
+  claim every other: Point {
+    @copies(other) == (old self).copies(other) + one_if_same(other, point)
+  }
+
+  var trail = Trail {}, rest = draw
+  loop {
+    invariant @box.size == point.size and trail.leads_to(@box) and trail.follows(point)
+    invariant @count + trail.count() == old @count
+    invariant every other: Point {
+      @copies(other) + trail.copies(other) == (old self).copies(other)
+    }
+
+    decreases @count
+
+    if @count <= limit {
+      @insert_recursively(point, rest)
+      break
+    }
+
+    rest = @insert_here(point, rest) else break
+    trail.descend(edit self, point)
+  }
+
+  trail.climb(edit self)
+}
+
+fn Node.insert_recursively(edit self, point: [Coordinate], draw: F64) {
+  require point.size == @box.size, @count <= max_recursion
+  decreases @count
 
   claim @count == old @count + 1 and bounds.is_stretched(@box, old @box, point)
   claim every other: Point {
     @copies(other) == (old self).copies(other) + one_if_same(other, point)
   }
 
-  var rest = draw
-  if not bounds.encloses(@box, point) {
-    chance = bounds.stretch(@box, point).chance()
-    if @branch is none or draw < chance {
-      @split_off(point, bounds.separating_cut(@box, point, draw / chance))
-      return
-    }
-
-    rest = (draw - chance) / (1.0 - chance)
-  }
-
+  rest = @insert_here(point, draw) else return
   if edit @branch is some(branch) {
     if branch.cut.sends_left(point) {
-      branch.left.insert(point, rest)
+      branch.left.insert_recursively(point, rest)
     } else {
-      branch.right.insert(point, rest)
+      branch.right.insert_recursively(point, rest)
     }
 
     bounds.fit(edit @box, branch.left.box, branch.right.box)
+    @count += 1
+  }
+}
+
+// Adds the point if it's cut off at this node, or is a duplicate of this leaf. Otherwise it belongs
+// in a child, and this returns the draw to use there.
+//
+// The paper draws a new number at each level. One is enough, since a uniform draw is still uniform
+// within whichever side of a chance it fell on, and can be stretched out for the next choice.
+inline fn Node.insert_here(edit self, point: [Coordinate], draw: F64) -> F64? {
+  if bounds.encloses(@box, point) {
+    if @branch is not none { return draw }
+    @count += 1
+    return none
   }
 
-  @count += 1
+  chance = bounds.stretch(@box, point).chance()
+  if @branch is none or draw < chance {
+    @split_off(point, bounds.separating_cut(@box, point, draw / chance))
+    return none
+  }
+
+  (draw - chance) / (1.0 - chance)
 }
 
 // Makes the point a sibling of all that this node holds.
@@ -84,28 +136,72 @@ fn Node.split_off(edit self, point: [Coordinate], cut: Cut) {
 }
 
 // Removes one copy of a point that the tree holds, and that isn't its last point.
-pub fn Node.remove(edit self, point: [Coordinate]) {
+pub fn Node.remove(edit self, point: [Coordinate], limit: RecursionLimit = max_recursion) {
   require point.size == @box.size, @count > 1
   proved require @copies(point) > 0
+
+  claim @count == old @count - 1 and @box.size == point.size
+  claim every other: Point {
+    @copies(other) == (old self).copies(other) - one_if_same(other, point)
+  }
+
+  var trail = Trail {}
+  loop {
+    invariant @box.size == point.size and trail.leads_to(@box)
+    invariant @count > 1 and @copies(point) > 0
+    invariant @count + trail.count() == old @count
+    invariant every other: Point {
+      @copies(other) + trail.copies(other) == (old self).copies(other)
+    }
+
+    decreases @count
+
+    if @count <= limit {
+      @remove_recursively(point)
+      break
+    }
+
+    if @remove_here(point) { break }
+    trail.descend(edit self, point)
+  }
+
+  trail.climb(edit self)
+}
+
+fn Node.remove_recursively(edit self, point: [Coordinate]) {
+  require point.size == @box.size, 1 < @count <= max_recursion
+  proved require @copies(point) > 0
+  decreases @count
 
   claim @count == old @count - 1 and bounds.is_within(@box, old @box)
   claim every other: Point {
     @copies(other) == (old self).copies(other) - one_if_same(other, point)
   }
 
+  if @remove_here(point) { return }
   if edit @branch is some(branch) {
-    is_left = branch.cut.sends_left(point)
-    edit child = if is_left { branch.left } else { branch.right }
-    if child.count == 1 {
-      @collapse(keep_left: not is_left)
-      return
-    }
-
-    child.remove(point)
+    edit child = if branch.cut.sends_left(point) { branch.left } else { branch.right }
+    child.remove_recursively(point)
     bounds.fit(edit @box, branch.left.box, branch.right.box)
+    @count -= 1
+  }
+}
+
+// Removes the point if this is its leaf, or if it's all that a child holds. Otherwise it's further
+// down, and this returns false.
+inline fn Node.remove_here(edit self, point: [Coordinate]) -> Bool {
+  proved require @count > 1
+
+  branch = @branch else {
+    @count -= 1
+    return true
   }
 
-  @count -= 1
+  is_left = branch.cut.sends_left(point)
+  child = if is_left { branch.left } else { branch.right }
+  if child.count > 1 { return false }
+  @collapse(keep_left: not is_left)
+  true
 }
 
 // Replaces this node with one of its children.

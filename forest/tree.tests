@@ -66,6 +66,26 @@ test "a tree holds just what was inserted and not removed" (first: Spot, steps: 
   }
 }
 
+test "a trail makes the same edits as recursion" (first: Spot, steps: List<Step>) {
+  limit = each(1, 2, 5)
+  var recursed = leaf(point_at(first)), walked = leaf(point_at(first))
+  for step in steps {
+    match step {
+      :insert(spot, draw) => {
+        recursed.insert(point_at(spot), draw)
+        walked.insert(point_at(spot), draw, limit)
+      }
+      :remove(pick) => if recursed.count > 1 {
+        point = audit(recursed)[Int(pick) % recursed.count]
+        recursed.remove(point)
+        walked.remove(point, limit)
+      }
+    }
+
+    expect walked == recursed
+  }
+}
+
 test "boxes are exact for any floats" (
   first: [Coordinate; 2],
   more: List<([Coordinate; 2], Draw)>,
