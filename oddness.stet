@@ -5,6 +5,7 @@ pub module
 
 import ./forest/bounds { Coordinate, Draw, Point }
 import ./forest/forest { Forest }
+import ./forest/tree
 import ./history { History }
 
 pub type Positive = forest.Positive
@@ -198,6 +199,12 @@ pub fn Detector.assess(self, record: [F64]) -> Verdict fails Problem {
     any earlier in @history.scores.items() { not earlier >= result.score }
   }
 
+  // The score and its parts are finite, and aren't negative. The parts add up to the score.
+  claim if succeeds { result.score.is_finite() and result.score >= 0.0 }
+  claim if succeeds {
+    every part in result.breakdown { 0.0 <= part.amount <= result.score }
+  }
+
   claim if succeeds {
     identical(result.score, result.breakdown.sum(part => part.amount))
   }
@@ -216,6 +223,7 @@ fn Detector.judge(self, point: [Coordinate]) -> Verdict {
     Contribution { name: @dimensions[d].name, amount: amounts[d] }
   })
 
+  proof total_is_finite(breakdown)
   score = breakdown.sum(part => part.amount)
   rank = @history.rank(score)
   Verdict { score, breakdown, rank, is_flagged: rank is some(place) and place <= @flag_top }
@@ -261,4 +269,13 @@ spec fn Detector.is_set_to(self, settings: Settings) -> Bool {
 
 spec fn latest<T: Exact>(items: [T], count: Int) -> [T] {
   if 0 <= count < items.size { items[items.size - count..] } else { items }
+}
+
+proof fn total_is_finite(parts: [Contribution]) {
+  require every part in parts { tree.is_amount(part.amount) }
+
+  spec total = parts.sum(part => part.amount)
+  claim 0.0 <= total <= 1e55 and every part in parts { part.amount <= total }
+
+  if parts.size > 0 { total_is_finite(parts[..parts.size - 1]) }
 }

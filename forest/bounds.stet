@@ -27,7 +27,23 @@ pub fn Range.has(self, x: Coordinate) -> Bool { @low <= x <= @high }
 
 // Returns how far x is outside the range, or 0 if it's inside.
 pub fn Range.gap(self, x: Coordinate, zoom: F64) -> F64 {
-  if x < @low { @low * zoom - x * zoom } else if x > @high { x * zoom - @high * zoom } else { 0.0 }
+  if x < @low {
+    distance(x, @low, zoom)
+  } else if x > @high {
+    distance(@high, x, zoom)
+  } else {
+    0.0
+  }
+}
+
+// This is only infinite at a zoom of 1, and is never negative or NaN.
+fn distance(low: Coordinate, high: Coordinate, zoom: F64) -> F64 {
+  claim if low <= high and 0.0 < zoom <= 1.0 { result >= 0.0 }
+  claim if zoom == zoomed_out { result <= 2e38 }
+
+  proof zooming_out_bounds(low)
+  proof zooming_out_bounds(high)
+  high * zoom - low * zoom
 }
 
 // Returns the box that holds just one point.
@@ -57,22 +73,45 @@ pub fn fit(edit box: [Range], a: [Range], b: [Range]) {
   }
 }
 
-// This is 2^-64. No list is long enough for its sides to overflow at this zoom.
-const zoomed_out = 1.0 / 18_446_744_073_709_551_616.0
+// At this zoom every coordinate is under 1e38, which is small enough for the prover to see that no
+// sum overflows. It's only used on sides that add up to 1e308, beside which what it rounds away has
+// no chance of being cut.
+const zoomed_out = 2.0.powi(-900)
 
 pub fn stretch(box: [Range], point: [Coordinate]) -> Stretch {
+  proved require every range in box { range.low <= range.high }
+
+  claim 0.0 <= result.gaps <= result.sides and result.sides.is_finite()
+  claim every d, range in box { 0.0 <= range.gap(point[d], result.zoom) <= result.gaps }
+
   actual = stretch_at(box, point, 1.0)
   if actual.sides.is_finite() { actual } else { stretch_at(box, point, zoomed_out) }
 }
 
 fn stretch_at(box: [Range], point: [Coordinate], zoom: F64) -> Stretch {
   require point.size == box.size
+  proved require zoom == 1.0 or zoom == zoomed_out
+  proved require every range in box { range.low <= range.high }
+
+  claim 0.0 <= result.gaps <= result.sides and identical(result.zoom, zoom)
+  claim every d, range in box { 0.0 <= range.gap(point[d], zoom) <= result.gaps }
+  claim if zoom == zoomed_out { result.sides <= 1e57 }
 
   var gaps = 0.0, sides = 0.0
   for d, range in box {
+    invariant 0.0 <= gaps <= sides
+    invariant every before in 0..d { 0.0 <= box[before].gap(point[before], zoom) <= gaps }
+
+    // A float this large is so coarse that adding another side leaves it as it is.
+    invariant if zoom == zoomed_out { sides <= 1e57 }
+
     gap = range.gap(point[d], zoom)
+    side = gap + distance(range.low, range.high, zoom)
+    prove 0.0 <= gap <= side
+    prove if zoom == zoomed_out { side <= 4e38 }
+    prove gaps + gap <= sides + gap <= sides + side
     gaps += gap
-    sides += gap + (range.high * zoom - range.low * zoom)
+    sides += side
   }
 
   Stretch { gaps, sides, zoom }
@@ -80,12 +119,15 @@ fn stretch_at(box: [Range], point: [Coordinate], zoom: F64) -> Stretch {
 
 // Returns the chance that the cut separates the point from the box.
 pub fn Stretch.chance(self) -> F64 {
+  claim if 0.0 <= @gaps <= @sides and @sides.is_finite() { 0.0 <= result <= 1.0 }
+
   if @gaps == 0.0 { 0.0 } else { @gaps / @sides }
 }
 
 // Returns the cut that's a fraction of the way along the gaps between a box and a point outside it.
 pub fn separating_cut(box: [Range], point: [Coordinate], fraction: F64) -> Cut {
   require point.size == box.size, not encloses(box, point)
+  proved require every range in box { range.low <= range.high }
 
   claim separates(result, box, point)
 
@@ -167,4 +209,11 @@ pub spec fn is_stretched(box: [Range], before: [Range], point: [Coordinate]) -> 
 pub spec fn is_within(inner: [Range], outer: [Range]) -> Bool {
   inner.size == outer.size
     and every d, range in inner { outer[d].low <= range.low and range.high <= outer[d].high }
+}
+
+proof fn zooming_out_bounds(x: Coordinate) {
+  claim -1e38 <= x * zoomed_out <= 1e38
+
+  prove -F64.max_value() <= x <= F64.max_value()
+  prove -F64.max_value() * zoomed_out <= x * zoomed_out <= F64.max_value() * zoomed_out
 }

@@ -28,6 +28,14 @@ test "a box can span every float" {
   expect separating_cut(box, [most], 0.5).position == most / 2.0
 }
 
+test "a small gap keeps its chance beside a side that overflows" {
+  most = F64.max_value()
+  box = [Range { low: -most, high: most }, Range { low: 0.0, high: 0.0 }]
+  gap = each(1e10, 1.0, 1e-15)
+  expect stretch(box, [0.0, gap]).chance() == gap / 2.0 / most
+  expect separating_cut(box, [0.0, gap], 0.5) == Cut { dimension: 1, position: gap / 2.0 }
+}
+
 test "neighboring floats are separated" {
   low = each(0.0, 1.0, -1e300)
   high = low.nextafter(F64.infinity())

@@ -218,11 +218,16 @@ fn Node.collapse(edit self, keep_left: Bool) {
 // point can't hide among a few others like it. The ratio is credited to that cut's dimension.
 pub fn Node.add_displacement(self, point: [Coordinate], edit by_dimension: [F64]) {
   require point.size == @box.size, by_dimension.size == @box.size
+  proved require every amount in by_dimension { is_amount(amount) }
+
+  claim every amount in by_dimension { is_amount(amount) }
 
   var node: read Node = self
   var reach = 1.0  // The chance that the point isn't cut off above this node.
   var best_ratio = 0.0, best_dimension = 0
   loop {
+    invariant 0.0 <= reach <= 1.0 and 0.0 <= best_ratio <= 1e17
+    invariant every amount in by_dimension { is_amount(amount) }
     decreases node.count
 
     // A new cut here would leave the point alone, with all of this node on the far side.
@@ -232,7 +237,10 @@ pub fn Node.add_displacement(self, point: [Coordinate], edit by_dimension: [F64]
       by_dimension[best_dimension] += reach * chance * best_ratio
     } else if chance > 0.0 {
       for d, range in node.box {
+        invariant every amount in by_dimension { is_amount(amount) }
+
         chance_here = range.gap(point[d], stretch.zoom) / stretch.sides
+        prove 0.0 <= chance_here <= 1.0
         by_dimension[d] += reach * chance_here * F64(node.count)
       }
     }
@@ -248,6 +256,10 @@ pub fn Node.add_displacement(self, point: [Coordinate], edit by_dimension: [F64]
   // A duplicate is never cut off, and joins the leaf.
   by_dimension[best_dimension] += reach * best_ratio
 }
+
+// Whether a displacement is finite and not negative. The limit only serves the proof: a float this
+// large is so coarse that adding any count to it leaves it as it is.
+pub spec fn is_amount(amount: F64) -> Bool { 0.0 <= amount <= 1e36 }
 
 // How many copies of a point are in the leaves beneath this node.
 pub spec fn Node.copies(self, point: [Coordinate]) -> Int {
