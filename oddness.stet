@@ -218,6 +218,8 @@ pub fn Detector.assess(self, record: [F64]) -> Verdict fails Problem {
 }
 
 fn Detector.judge(self, point: [Coordinate]) -> Verdict {
+  proved require point.size == @dimensions.size
+
   amounts = @forest.displacement(point)
   breakdown = List.filled_by(amounts.size, d => {
     Contribution { name: @dimensions[d].name, amount: amounts[d] }
@@ -230,11 +232,12 @@ fn Detector.judge(self, point: [Coordinate]) -> Verdict {
 }
 
 fn Detector.to_point(self, record: [F64]) -> Point {
+  claim if succeeds { result.size == @forest.dimensions }
   claim if succeeds {
     result.size == record.size and every d, x in result { x == record[d] / @dimensions[d].scale }
   }
 
-  if record.size != @dimensions.size { fail Problem.wrong_size(record.size, @dimensions.size) }
+  if record.size != @forest.dimensions { fail Problem.wrong_size(record.size, @dimensions.size) }
   List.filled_by(record.size, d => {
     Coordinate.of(record[d] / @dimensions[d].scale)
       else fail Problem.not_finite(@dimensions[d].name)

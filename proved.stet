@@ -1,5 +1,10 @@
 // This file is only here for its proofs. The package's users can't import it.
 
+// These cover the whole package, and the first also rules out running out of stack. If they were in
+// oddness.stet, every program that imports it would have to repeat the proofs to make a release.
+must not panic
+must terminate
+
 import ./oddness { Detector, Dimension, Settings }
 
 // Whatever a new detector is given, it flags none of its first `sample_size` + `history_size`

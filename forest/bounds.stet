@@ -21,7 +21,11 @@ pub data Stretch {
   zoom: F64,   // What the coordinates were multiplied by, to keep those sums finite.
 }
 
-pub fn Cut.sends_left(self, point: [Coordinate]) -> Bool { point[@dimension] <= @position }
+pub fn Cut.sends_left(self, point: [Coordinate]) -> Bool {
+  require @dimension < point.size
+
+  point[@dimension] <= @position
+}
 
 pub fn Range.has(self, x: Coordinate) -> Bool { @low <= x <= @high }
 
@@ -79,6 +83,7 @@ pub fn fit(edit box: [Range], a: [Range], b: [Range]) {
 const zoomed_out = 2.0.powi(-900)
 
 pub fn stretch(box: [Range], point: [Coordinate]) -> Stretch {
+  require point.size == box.size
   proved require every range in box { range.low <= range.high }
 
   claim 0.0 <= result.gaps <= result.sides and result.sides.is_finite()
@@ -136,6 +141,10 @@ pub fn separating_cut(box: [Range], point: [Coordinate], fraction: F64) -> Cut {
   // If rounding takes the fraction past the end of the last gap, that gap is the one that's cut.
   var dimension = 0, depth = 0.0, ahead = fraction * gaps
   for d, range in box {
+    invariant dimension < box.size
+    invariant not box[dimension].has(point[dimension])
+      or every before in 0..d { box[before].has(point[before]) }
+
     if range.has(point[d]) { continue }
     gap = range.gap(point[d], zoom)
     (dimension, depth) = (d, ahead / gap)

@@ -54,6 +54,10 @@ pub fn Forest.learn(edit self, take point: Point, draws: [Draw]) {
   )
 
   oldest = if @is_full() { @sample.pop_front() } else { none }
+  prove identical(
+    before,
+    if oldest is some(leaving) { [leaving] + @sample.items() } else { @sample.items() },
+  )
   if @trees.is_empty() {
     @trees = List.filled(@tree_count, tree.leaf(point))
   } else {
@@ -61,13 +65,33 @@ pub fn Forest.learn(edit self, take point: Point, draws: [Draw]) {
       invariant every j in 0..i { holds_just(@trees[j], @sample.items() + [point]) }
       invariant every j in i..@trees.size { holds_just(@trees[j], before) }
 
-      // Inserting comes first, so that a tree is never empty.
-      @trees[i].insert(point, draws[i])
-      if oldest is some(leaving) { @trees[i].remove(leaving) }
+      turn_over(edit @trees[i], point, draws[i], oldest, proof_only(@sample.items()))
     }
   }
 
   @sample.push_back(point)
+}
+
+// Adds a point to one tree, and removes any that's leaving. This has its own claim to keep the
+// proof of `learn` short, since a program that imports the package has to repeat it for a release.
+fn turn_over(
+  edit root: Node,
+  point: Point,
+  draw: Draw,
+  oldest: Point?,
+  staying: ProofOnly<List<Point>>,
+) {
+  proved require point.size == root.box.size and root.count < Size.largest()
+  proved require holds_just(
+    root,
+    if oldest is some(leaving) { [leaving] + staying } else { staying },
+  )
+
+  claim holds_just(root, staying + [point]) and root.box.size == point.size
+
+  // Inserting comes first, so that a tree is never empty.
+  root.insert(point, draw)
+  if oldest is some(leaving) { root.remove(leaving) }
 }
 
 spec fn holds_just(root: Node, points: [Point]) -> Bool {

@@ -31,7 +31,7 @@ inline fn Trail.descend(edit self, edit node: Node, point: [Coordinate]) {
 
 // Puts the tree back together above a node, with new counts and boxes, and leaves the root there.
 inline fn Trail.climb(edit self, edit node: Node) {
-  proved require @leads_to(node.box)
+  proved require @leads_to(node.box) and node.count + @count() <= Size.largest()
 
   claim node.box.size == old node.box.size and node.count == old node.count + (old self).count()
   claim every other: Point {
@@ -51,7 +51,7 @@ inline fn Trail.climb(edit self, edit node: Node) {
 
 // Puts a node in as the near child, and replaces it with the parent.
 inline fn Fork.close(take self, edit node: Node) {
-  proved require @admits(node.box)
+  proved require @admits(node.box) and node.count + @far().count <= Size.largest()
 
   spec far = (old self).far()
   claim node.count == old node.count + far.count

@@ -37,6 +37,7 @@ pub fn leaf(point: [Coordinate]) -> Node {
 
 fn join(cut: Cut, take left: Node, take right: Node) -> Node {
   proved require left.box.size == right.box.size and bounds.divides(cut, left.box, right.box)
+  proved require left.count + right.count <= Size.largest()
 
   var box = copy left.box
   bounds.fit(edit box, left.box, right.box)
@@ -51,6 +52,7 @@ pub fn Node.insert(
   limit: RecursionLimit = max_recursion,
 ) {
   require point.size == @box.size
+  proved require @count < Size.largest()
 
   claim @count == old @count + 1 and @box.size == point.size
   claim every other: Point {
@@ -68,7 +70,7 @@ pub fn Node.insert(
     decreases @count
 
     if @count <= limit {
-      @insert_recursively(point, rest)
+      @insert_recursively(point, rest, limit)
       break
     }
 
@@ -79,9 +81,10 @@ pub fn Node.insert(
   trail.climb(edit self)
 }
 
-fn Node.insert_recursively(edit self, point: [Coordinate], draw: F64) {
-  require point.size == @box.size, @count <= max_recursion
-  decreases @count
+fn Node.insert_recursively(edit self, point: [Coordinate], draw: F64, limit: RecursionLimit) {
+  require point.size == @box.size
+  proved require @count <= limit
+  decreases limit
 
   claim @count == old @count + 1 and bounds.is_stretched(@box, old @box, point)
   claim every other: Point {
@@ -91,9 +94,9 @@ fn Node.insert_recursively(edit self, point: [Coordinate], draw: F64) {
   rest = @insert_here(point, draw) else return
   if edit @branch is some(branch) {
     if branch.cut.sends_left(point) {
-      branch.left.insert_recursively(point, rest)
+      branch.left.insert_recursively(point, rest, limit - 1)
     } else {
-      branch.right.insert_recursively(point, rest)
+      branch.right.insert_recursively(point, rest, limit - 1)
     }
 
     bounds.fit(edit @box, branch.left.box, branch.right.box)
@@ -107,6 +110,8 @@ fn Node.insert_recursively(edit self, point: [Coordinate], draw: F64) {
 // The paper draws a new number at each level. One is enough, since a uniform draw is still uniform
 // within whichever side of a chance it fell on, and can be stretched out for the next choice.
 inline fn Node.insert_here(edit self, point: [Coordinate], draw: F64) -> F64? {
+  proved require point.size == @box.size and @count < Size.largest()
+
   if bounds.encloses(@box, point) {
     if @branch is not none { return draw }
     @count += 1
@@ -125,6 +130,7 @@ inline fn Node.insert_here(edit self, point: [Coordinate], draw: F64) -> F64? {
 // Makes the point a sibling of all that this node holds.
 fn Node.split_off(edit self, point: [Coordinate], cut: Cut) {
   proved require point.size == @box.size and bounds.separates(cut, @box, point)
+  proved require @count < Size.largest()
 
   claim @count == old @count + 1 and bounds.is_stretched(@box, old @box, point)
   claim every other: Point {
@@ -157,7 +163,7 @@ pub fn Node.remove(edit self, point: [Coordinate], limit: RecursionLimit = max_r
     decreases @count
 
     if @count <= limit {
-      @remove_recursively(point)
+      @remove_recursively(point, limit)
       break
     }
 
@@ -168,10 +174,10 @@ pub fn Node.remove(edit self, point: [Coordinate], limit: RecursionLimit = max_r
   trail.climb(edit self)
 }
 
-fn Node.remove_recursively(edit self, point: [Coordinate]) {
-  require point.size == @box.size, 1 < @count <= max_recursion
-  proved require @copies(point) > 0
-  decreases @count
+fn Node.remove_recursively(edit self, point: [Coordinate], limit: RecursionLimit) {
+  require point.size == @box.size
+  proved require 1 < @count <= limit and @copies(point) > 0
+  decreases limit
 
   claim @count == old @count - 1 and bounds.is_within(@box, old @box)
   claim every other: Point {
@@ -181,7 +187,7 @@ fn Node.remove_recursively(edit self, point: [Coordinate]) {
   if @remove_here(point) { return }
   if edit @branch is some(branch) {
     edit child = if branch.cut.sends_left(point) { branch.left } else { branch.right }
-    child.remove_recursively(point)
+    child.remove_recursively(point, limit - 1)
     bounds.fit(edit @box, branch.left.box, branch.right.box)
     @count -= 1
   }
@@ -190,7 +196,7 @@ fn Node.remove_recursively(edit self, point: [Coordinate]) {
 // Removes the point if this is its leaf, or if it's all that a child holds. Otherwise it's further
 // down, and this returns false.
 inline fn Node.remove_here(edit self, point: [Coordinate]) -> Bool {
-  proved require @count > 1
+  proved require point.size == @box.size and @count > 1
 
   branch = @branch else {
     @count -= 1
@@ -206,6 +212,8 @@ inline fn Node.remove_here(edit self, point: [Coordinate]) -> Bool {
 
 // Replaces this node with one of its children.
 fn Node.collapse(edit self, keep_left: Bool) {
+  proved require @branch is not none
+
   branch = @branch.take() else panic("only a node with a branch is collapsed")
   Branch { left, right, .. } = take branch.value
   self = if keep_left { left } else { right }
@@ -217,7 +225,7 @@ fn Node.collapse(edit self, keep_left: Bool) {
 // the points on its far side for each one on the point's side, and the best ratio counts. So an odd
 // point can't hide among a few others like it. The ratio is credited to that cut's dimension.
 pub fn Node.add_displacement(self, point: [Coordinate], edit by_dimension: [F64]) {
-  require point.size == @box.size, by_dimension.size == @box.size
+  require point.size == @box.size, by_dimension.size == @box.size, point.size > 0
   proved require every amount in by_dimension { is_amount(amount) }
 
   claim every amount in by_dimension { is_amount(amount) }
@@ -227,6 +235,8 @@ pub fn Node.add_displacement(self, point: [Coordinate], edit by_dimension: [F64]
   var best_ratio = 0.0, best_dimension = 0
   loop {
     invariant 0.0 <= reach <= 1.0 and 0.0 <= best_ratio <= 1e17
+    invariant node.box.size == point.size and by_dimension.size == point.size
+    invariant 0 <= best_dimension < point.size
     invariant every amount in by_dimension { is_amount(amount) }
     decreases node.count
 
