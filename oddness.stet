@@ -135,7 +135,7 @@ pub fn Detector.observe(edit self, record: [F64], random: fn() -> F64) -> Verdic
   claim if succeeds { identical(result, (old self).assess(record)) }
   claim if fails { identical(self, old self) }
   claim if (old self).accepts(record) { succeeds or fails :bad_random(_) } else { fails }
-  claim if fails :bad_random(number) { not 0.0 <= number < 1.0 }
+  claim if fails :bad_random(number) { (old self).accepts(record) and not 0.0 <= number < 1.0 }
 
   // The record joins the sample, and its score joins the history once the sample is full.
   claim if succeeds {
@@ -172,6 +172,15 @@ pub fn Detector.observe(edit self, record: [F64], random: fn() -> F64) -> Verdic
 // score is an average over every way that the record could be inserted.
 pub fn Detector.assess(self, record: [F64]) -> Verdict fails Problem {
   claim succeeds == @accepts(record)
+
+  // A refusal says what's wrong with the record.
+  claim (record.size != @dimensions.size) == fails :wrong_size(_, _)
+  claim if fails :wrong_size(given, wanted) { given == record.size and wanted == @dimensions.size }
+  claim if fails :not_finite(name) {
+    any d, field in @dimensions {
+      field.name == name and not (record[d] / field.scale).is_finite()
+    }
+  }
 
   // Nothing is flagged during warm-up. After it, a record is flagged unless too many of the earlier
   // scores are as high as its own.
@@ -252,6 +261,8 @@ fn to_draw(number: F64) -> Draw { Draw.of(number) else fail Problem.bad_random(n
 pub spec fn Detector.warm_up_left(self) -> Int {
   (@forest.capacity - @forest.sample.size) + (@history.capacity - @history.scores.size)
 }
+
+internal spec fn Detector.tree_count(self) -> Int { @forest.tree_count }
 
 pub spec fn Detector.accepts(self, record: [F64]) -> Bool {
   record.size == @dimensions.size

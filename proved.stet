@@ -42,3 +42,18 @@ pub proof fn odder_ranks_no_worse(detector: Detector, odder: [F64], other: [F64]
     }
   }
 }
+
+// A good record takes one random number for each tree, and is refused just when one of those is out
+// of range. A bad record takes none.
+pub fn observe_with(edit detector: Detector, record: [F64], edit numbers: Deque<F64>) {
+  proved require numbers.size >= detector.tree_count()
+
+  spec trees = (old detector).tree_count()
+  spec is_good = (old detector).accepts(record)
+  spec offered = old numbers.items()
+  claim succeeds == (is_good and every i in 0..trees { 0.0 <= offered[i] < 1.0 })
+  claim if succeeds { numbers.size == offered.size - trees }
+  claim if not is_good { numbers.size == offered.size }
+
+  _ = detector.observe(record, () => numbers.pop_front() else F64.nan())
+}
