@@ -35,6 +35,14 @@ test "a detector can't be set up with numbers that make no sense" {
   expect Scale.of(each(0.0, -1.0, F64.infinity(), F64.nan())) is none
 }
 
+test "the smallest settings work, with every rank but the last flagged" {
+  var detector =
+    Detector(plane, Settings { trees: 1, sample_size: 1, history_size: 1, flag_top: 1 })
+  verdicts = [0.0, 0.0, 5.0, 9.0, 9.0, 5.0].map(x => detector.observe([x, 0.0], () => 0.5))
+  expect verdicts.map(verdict => verdict.score) == [0.0, 0.0, 1.0, 1.0, 0.0, 1.0]
+  expect verdicts.map(verdict => verdict.is_flagged) == [false, false, true, false, false, true]
+}
+
 test "the first record has nothing to stand out from" {
   expect at_origin(0).assess([5.0, 5.0]).score == 0.0
 }
@@ -59,6 +67,17 @@ test "the breakdown names each dimension, and measures it by its scale" {
   detector = at_origin(4, [Dimension { name: "bytes", scale: 1000.0 }, Dimension { name: "load" }])
   expect detector.assess([1000.0, -3.0]).breakdown
     == [Contribution { name: "bytes", amount: 0.25 }, Contribution { name: "load", amount: 0.75 }]
+}
+
+test "the forest gets the scaled record, and the random numbers in order" (seed: u32) {
+  var detector = at_origin(0, [Dimension { name: "x", scale: 4.0 }, Dimension { name: "y" }])
+  var alone = Forest(2, 3, 4), rng = random.new(seed), twin_rng = random.new(seed)
+  for [x, y] in [[0.0, 0.0], [8.0, 1.0], [4.0, 5.0], [-4.0, 2.0], [20.0, -1.0], [1.0, 1.0]] {
+    verdict = detector.observe([x, y], () => rng.float())
+    expect verdict.breakdown.map(part => part.amount) == alone.displacement([x / 4.0, y])
+    alone.learn([x / 4.0, y], [twin_rng.float(), twin_rng.float(), twin_rng.float()])
+    expect detector.forest == alone
+  }
 }
 
 test "a bad record is refused, and changes nothing" {

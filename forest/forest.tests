@@ -1,3 +1,4 @@
+import random
 import ./bounds { Range }
 
 test "an empty forest finds nothing odd" {
@@ -33,6 +34,28 @@ test "every tree spans just the latest points" (size: Level, arrivals: List<(Lev
     for root in forest.trees {
       expect root.count == latest.size
       expect latest.min() == root.box[0].low and latest.max() == root.box[0].high
+    }
+  }
+}
+
+test "a forest scores as the mean of separate trees, each with its own draws" {
+  // The larger sample grows past the size at which edits stop recursing.
+  capacity = each(1, 7, 320)
+  var rng = random.new(1), forest = Forest(2, 3, capacity)
+  points: List<Point> = List.filled_by(2 * capacity + 5, _ => [rng.normal(), F64(rng.below(4))])
+  var roots = List.filled(3, tree.leaf(points[0]))
+  forest.learn(points[0], [0.0; 3])
+  for at in 1..points.size {
+    var totals = [0.0; 2]
+    for root in roots { root.add_displacement(points[at], edit totals) }
+    expect forest.displacement(points[at])
+      == totals.map(total => total / F64(3 * min(at, capacity)))
+
+    draws: List<Draw> = List.filled_by(3, _ => rng.float())
+    forest.learn(points[at], draws)
+    for i in 0..3 {
+      roots[i].insert(points[at], draws[i])
+      if at >= capacity { roots[i].remove(points[at - capacity]) }
     }
   }
 }

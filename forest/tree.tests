@@ -40,6 +40,14 @@ test "duplicates share a leaf" {
   expect tree.count == 3 and tree.branch is none
 }
 
+test "a point is cut off only by a draw that's below its chance" {
+  var tree = leaf([0.0])
+  tree.insert([2.0], 0.5)
+  draw = each(0.5.nextafter(0.0), 0.5)
+  tree.insert([4.0], draw)
+  expect tree.branch?.right.count == if draw < 0.5 { 1 } else { 2 }
+}
+
 test "a box only shrinks when the last copy of a point on its edge is removed" {
   var rng = random.new(1), tree = grow([[0.0], [1.0], [9.0], [9.0]], edit rng)
   tree.remove([9.0])
@@ -191,4 +199,54 @@ test "the displacement is the mean of what real insertions displace" {
   point: Point = each(points[0], points[13], [10.5, 1.0], [-2.0, 6.0], [0.5, 1.5])
   measured = displacement_by_inserting(tree, point, 1000)
   for d, expected in displacement(tree, point) { expect (measured[d] - expected).abs() < 0.03 }
+}
+
+// Goes through every place where the point could land. Each gives its chance times its best ratio
+// to that ratio's dimension. `above` has the dimension and ratio of each cut so far, deepest first.
+fn displacement_by_cases(node: Node, point: Point, above: List<(Int, F64)> = []) -> List<F64> {
+  sides = List.filled_by(point.size, d => node.box[d].high - node.box[d].low)
+  stretched = List.filled_by(point.size, d => {
+    max(node.box[d].high, point[d]) - min(node.box[d].low, point[d])
+  })
+
+  var means = List.filled(point.size, 0.0)
+  if node.branch is some(branch) {
+    (near, far) = if point[branch.cut.dimension] <= branch.cut.position {
+      (branch.left, branch.right)
+    } else {
+      (branch.right, branch.left)
+    }
+
+    cut = (Int(branch.cut.dimension), F64(far.count) / F64(near.count + 1))
+    below = displacement_by_cases(near, point, [cut] + above)
+    means = below.map(mean => mean * sides.sum() / stretched.sum())
+  } else if stretched.sum() == 0.0 {
+    if above.max_by(cut => cut.1) is some((dimension, ratio)) { means[dimension] = ratio }
+    return means
+  }
+
+  for d in 0..point.size {
+    cuts: List<(Int, F64)> = [(d, F64(node.count))] + above
+    (dimension, ratio) = cuts.max_by(cut => cut.1) else panic("there's a new cut")
+    means[dimension] += ratio * (stretched[d] - sides[d]) / stretched.sum()
+  }
+
+  means
+}
+
+test "the displacement is exact, in large trees and for points just outside a box" (seed: u32) {
+  var rng = random.new(seed)
+
+  // The first dimension has a long tail, the second has noise or none, and the last has few values.
+  noise = F64(rng.below(2))
+  points: List<Point> = List.filled_by(1 + rng.below(400), _ => {
+    [(2.0 * rng.normal()).exp().floor(), noise * rng.normal(), F64(rng.below(3))]
+  })
+
+  tree = grow(points, edit rng)
+  for offset in [0.0, 1e-6, 0.01, 1.0, 100.0] {
+    point: Point = points[rng.below(points.size)].map(x => Coordinate(x + offset * rng.normal()))
+    exact = displacement_by_cases(tree, point)
+    for d, amount in displacement(tree, point) { expect (amount - exact[d]).abs() < 1e-10 }
+  }
 }
