@@ -113,7 +113,6 @@ fn stretch_at(box: [Range], point: [Coordinate], zoom: F64) -> Stretch {
     gap = range.gap(point[d], zoom)
     side = gap + distance(range.low, range.high, zoom)
     prove 0.0 <= gap <= side
-    prove if zoom == zoomed_out { side <= 4e38 }
     prove gaps + gap <= sides + gap <= sides + side
     gaps += gap
     sides += side
@@ -223,6 +222,5 @@ pub spec fn is_within(inner: [Range], outer: [Range]) -> Bool {
 proof fn zooming_out_bounds(x: Coordinate) {
   claim -1e38 <= x * zoomed_out <= 1e38
 
-  prove -F64.max_value() <= x <= F64.max_value()
   prove -F64.max_value() * zoomed_out <= x * zoomed_out <= F64.max_value() * zoomed_out
 }

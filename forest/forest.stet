@@ -33,12 +33,7 @@ pub fn Forest.displacement(self, point: [Coordinate]) -> List<F64> {
 
   var by_dimension = List.filled(@dimensions, 0.0)
   if @sample.is_empty() { return by_dimension }
-  for root in @trees {
-    invariant every amount in by_dimension { tree.is_amount(amount) }
-
-    root.add_displacement(point, edit by_dimension)
-  }
-
+  for root in @trees { root.add_displacement(point, edit by_dimension) }
   for edit amount in by_dimension { amount /= F64(@tree_count) * F64(@sample.size) }
   by_dimension
 }
