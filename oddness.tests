@@ -134,6 +134,12 @@ test "any finite record scores from 0 to 1, which its parts add up to" (
   }
 }
 
+test "a record that's cut off from the whole sample scores exactly 1" {
+  var detector = Detector(plane)
+  _ = detector.observe([0.0, 0.0], () => 0.5)
+  expect detector.assess([1.0, each(2.0, 4.0)]).score == 1.0
+}
+
 test "the largest and smallest floats are scored like any others" {
   size = each(F64.max_value(), 5e-324)
   var detector = at_origin(0)

@@ -54,3 +54,13 @@ test "a steady stream is flagged about as often as the settings say" {
 
   expect 25 <= flags <= 55  // 4 in 200 would be 40.
 }
+
+test "an idle stream with regular blips is flagged at the blips, and nowhere else" {
+  var rng = random.new(1), detector = Detector(fields, Settings { sample_size: 100 })
+  for at in 0..6000 {
+    is_blip = at % 300 == 0
+    record = if is_blip { noise(edit rng) } else { [0.0; 3] }
+    is_due = is_blip and not detector.is_warming_up()
+    expect detector.observe(record, () => rng.float()).is_flagged == is_due
+  }
+}
