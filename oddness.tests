@@ -128,7 +128,7 @@ test "any finite record scores from 0 to 1, which its parts add up to" (
   var detector = at_origin(0), rng = random.new(seed)
   for [x, y] in records {
     verdict = detector.observe([x, y], () => rng.float())
-    expect 0.0 <= verdict.score <= 1.0 + 1e-12  // The sum is rounded.
+    expect 0.0 <= verdict.score <= 1.0
     expect verdict.breakdown.all(part => part.amount >= 0.0)
     expect verdict.breakdown[0].amount + verdict.breakdown[1].amount == verdict.score
   }
@@ -138,6 +138,45 @@ test "a record that's cut off from the whole sample scores exactly 1" {
   var detector = Detector(plane)
   _ = detector.observe([0.0, 0.0], () => 0.5)
   expect detector.assess([1.0, each(2.0, 4.0)]).score == 1.0
+}
+
+// Returns the scores of a stream that switches between two random records.
+fn two_state_scores(
+  states: [Bool],
+  dimensions: Int,
+  settings: Settings,
+  edit rng: random.Rng,
+) -> List<F64> {
+  var detector = Detector(List.filled_by(dimensions, d => Dimension { name: "{d}" }), settings)
+  (on, off) =
+    (List.filled_by(dimensions, _ => rng.normal()), List.filled_by(dimensions, _ => rng.normal()))
+
+  states.map(is_on => detector.observe(if is_on { on } else { off }, () => rng.float()).score)
+}
+
+// With two kinds of record, every tree has to cut between them, so only their counts matter. Ranks
+// depend on ties, so the scores have to agree to the last bit.
+test "a score doesn't depend on how it's split among the dimensions" (
+  states: List<Bool>,
+  seed: u32,
+) {
+  var rng = random.new(seed)
+  settings = Settings { trees: 1 + rng.below(60), sample_size: 1 + rng.below(12) }
+  unsplit = two_state_scores(states, 1, settings, edit rng)
+  expect two_state_scores(states, 2 + rng.below(9), settings, edit rng) == unsplit
+}
+
+test "no spike scores above 1, however far out it is" (seed: u32) {
+  var rng = random.new(seed)
+  dimensions = List.filled_by(1 + rng.below(9), d => Dimension { name: "{d}" })
+  var detector = Detector(dimensions, Settings { trees: 1 + rng.below(60) })
+  for _ in 0..1 + rng.below(12) {
+    _ = detector.observe(dimensions.map(_ => rng.normal()), () => rng.float())
+  }
+
+  for power in 12..20 {
+    expect detector.assess(dimensions.map(_ => 10.0.powi(power) * rng.normal())).score <= 1.0
+  }
 }
 
 test "the largest and smallest floats are scored like any others" {
