@@ -14,7 +14,8 @@
 4. Nothing is flagged during warm-up, and after that a flag depends only on the record's score and
    on earlier scores.
 5. A record is always scored before it's learned, so it can't make itself look normal.
-6. A score is a finite number. Its breakdown by dimension adds up to it, and has no negative part.
+6. A score is from 0 to 1. Its breakdown by dimension adds up to it, and has no negative part. How
+   it's split never changes it, even in the last digit, since that would break ties.
 7. A call that's refused changes nothing.
 8. A verdict has a rank exactly when warm-up is over, and its flag agrees with that rank.
 9. No records or random numbers can stop the program, however large the sample is, so long as it
@@ -24,6 +25,8 @@
 - Scores from before the sample is full aren't kept for ranking, since they run high.
 - A score ranks behind the earlier ones that it ties with, so a stream that never changes is never
   flagged.
+- The parts of a score are rounded so that they add up exactly. So parts that should be equal can
+  differ in their last digits, and those culprits can come in any order.
 - A record that's scored against an empty sample scores 0.
 - A record with several values that aren't finite is refused in the name of the first.
 - Records are duplicates if they're equal after scaling, and 0 equals -0.

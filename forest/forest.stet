@@ -33,9 +33,37 @@ pub fn Forest.displacement(self, point: [Coordinate]) -> List<F64> {
 
   var by_dimension = List.filled(@dimensions, 0.0)
   if @sample.is_empty() { return by_dimension }
-  for root in @trees { root.add_displacement(point, edit by_dimension) }
-  for edit amount in by_dimension { amount /= F64(@tree_count) * F64(@sample.size) }
+
+  // The whole is added up on its own. The parts round differently for each way of splitting it, and
+  // their sum would break the ties that ranks depend on.
+  var whole = 0.0
+  for root in @trees { whole += root.add_displacement(point, edit by_dimension) }
+  most = F64(@tree_count) * F64(@sample.size)
+  for edit amount in by_dimension { amount /= most }
+  round_parts(edit by_dimension, min(whole / most, 1.0))  // Only rounding can take it past 1.
   by_dimension
+}
+
+// Takes parts that add up to the whole apart from rounding, and makes their sum from the left
+// exact. A part of 0 stays 0.
+fn round_parts(edit parts: [F64], whole: F64) {
+  proved require 0.0 <= whole <= 1.0 and every part in parts { part >= 0.0 }
+
+  claim every part in parts { 0.0 <= part <= whole }
+
+  first = parts.find_where(part => part > 0.0) else return
+  var remaining = whole
+  for d in reverse first + 1..parts.size {
+    invariant 0.0 <= remaining <= whole
+    invariant every i, part in parts { 0.0 <= part and (part <= whole or first <= i < d) }
+
+    // One of these two subtractions is exact, so `before + parts[d]` gives back `remaining`.
+    before = max(remaining - parts[d], 0.0)
+    parts[d] = remaining - before
+    remaining = before
+  }
+
+  parts[first] = remaining
 }
 
 // Adds a point, and forgets the oldest one if the sample was full. Each tree uses one draw.

@@ -20,6 +20,22 @@ test "a point is forgotten once it leaves the sample" {
   expect forest.displacement([9.0]) == [1.0]
 }
 
+test "rounded parts add up exactly, and hardly move" (seed: u32) {
+  // Some parts are 0, and some are too small to show in the sum.
+  var rng = random.new(seed)
+  parts = List.filled_by(1 + rng.below(12), _ => {
+    rng.float() / 16.0 * [0.0, 1e-30, 1e-15, 0.3, 1.0][rng.below(5)]
+  })
+
+  whole = parts.sum() * (1.0 + each(-4.0, -1.0, 0.0, 1.0, 4.0) * F64.epsilon())
+  var rounded = copy parts
+  round_parts(edit rounded, whole)
+  expect rounded.sum() == whole
+  for d, part in parts {
+    expect (rounded[d] - part).abs() <= if part == 0.0 { 0.0 } else { 1e-14 * whole }
+  }
+}
+
 type Level = u8 where it < 4
 
 test "every tree spans just the latest points" (size: Level, arrivals: List<(Level, [Draw; 2])>) {
@@ -46,10 +62,12 @@ test "a forest scores as the mean of separate trees, each with its own draws" {
   var roots = List.filled(3, tree.leaf(points[0]))
   forest.learn(points[0], [0.0; 3])
   for at in 1..points.size {
-    var totals = [0.0; 2]
-    for root in roots { root.add_displacement(points[at], edit totals) }
-    expect forest.displacement(points[at])
-      == totals.map(total => total / F64(3 * min(at, capacity)))
+    var totals = [0.0; 2], whole = 0.0
+    for root in roots { whole += root.add_displacement(points[at], edit totals) }
+    most = F64(3 * min(at, capacity))
+    var means = totals.map(total => total / most)
+    round_parts(edit means, whole / most)
+    expect forest.displacement(points[at]) == means and means.sum() == whole / most
 
     draws: List<Draw> = List.filled_by(3, _ => rng.float())
     forest.learn(points[at], draws)

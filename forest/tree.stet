@@ -219,30 +219,32 @@ fn Node.collapse(edit self, keep_left: Bool) {
   self = if keep_left { left } else { right }
 }
 
-// Adds up how much the point would displace if it were inserted, averaged over every draw.
+// Returns how much the point would displace if it were inserted, averaged over every draw, and adds
+// each dimension's part of that to `by_dimension`.
 //
 // This is the paper's collusive displacement. Each cut above the point's leaf has a ratio, which is
 // the points on its far side for each one on the point's side, and the best ratio counts. So an odd
 // point can't hide among a few others like it. The ratio is credited to that cut's dimension.
-pub fn Node.add_displacement(self, point: [Coordinate], edit by_dimension: [F64]) {
+pub fn Node.add_displacement(self, point: [Coordinate], edit by_dimension: [F64]) -> F64 {
   require point.size == @box.size, by_dimension.size == @box.size, point.size > 0
   proved require every amount in by_dimension { is_amount(amount) }
 
-  claim every amount in by_dimension { is_amount(amount) }
+  claim is_amount(result) and every amount in by_dimension { is_amount(amount) }
 
   var node: read Node = self
   var reach = 1.0  // The chance that the point isn't cut off above this node.
-  var best_ratio = 0.0, best_dimension = 0
+  var whole = 0.0, best_ratio = 0.0, best_dimension = 0
   loop {
     invariant 0.0 <= reach <= 1.0 and 0.0 <= best_ratio <= 1e17
     invariant node.box.size == point.size and by_dimension.size == point.size
     invariant 0 <= best_dimension < point.size
-    invariant every amount in by_dimension { is_amount(amount) }
+    invariant is_amount(whole) and every amount in by_dimension { is_amount(amount) }
     decreases node.count
 
     // A new cut here would leave the point alone, with all of this node on the far side.
     stretch = bounds.stretch(node.box, point)
     chance = stretch.chance()
+    whole += reach * chance * max(F64(node.count), best_ratio)
     if F64(node.count) < best_ratio {
       by_dimension[best_dimension] += reach * chance * best_ratio
     } else if chance > 0.0 {
@@ -265,6 +267,7 @@ pub fn Node.add_displacement(self, point: [Coordinate], edit by_dimension: [F64]
 
   // A duplicate is never cut off, and joins the leaf.
   by_dimension[best_dimension] += reach * best_ratio
+  whole + reach * best_ratio
 }
 
 // Whether a displacement is finite and not negative. The limit only serves the proof: a float this

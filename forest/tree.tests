@@ -142,9 +142,11 @@ test "a point that has been removed doesn't bias the cuts" {
   })
 }
 
+// Returns the parts of a displacement, and checks the whole against them.
 fn displacement(tree: Node, point: [Coordinate]) -> List<F64> {
   var by_dimension = List.filled(point.size, 0.0)
-  tree.add_displacement(point, edit by_dimension)
+  whole = tree.add_displacement(point, edit by_dimension)
+  expect (whole - by_dimension.sum()).abs() <= 1e-13 * whole
   by_dimension
 }
 
