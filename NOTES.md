@@ -1,6 +1,15 @@
 # Notes
 
 ## Open questions
+- Should a record need a minimum score to be flagged? SPEC.md only says that a flag is based on
+  earlier scores, so there's none. On a flat stream, each lone blip is then followed by four false
+  alarms with the defaults, at a score of 0.000015. Never flagging a score below 1 / `sample_size`
+  would stop those, but the flag would no longer follow from the rank alone.
+- Should a score of 1 always be flagged after warm-up? It isn't, since it ranks behind its ties. So
+  on a flat stream with `flag_top` at 1, a tiny blip hides a huge spike that comes 300 records
+  later. Flagging every 1 would catch it, but could flag more often than the settings say.
+- Does anyone need a history of over 100,000 scores? Each rank reads all of it, which by then costs
+  more than the trees do. A sorted index would avoid that, but would have to be proved too.
 - SPEC.md doesn't say how the sample turns over. It's a sliding window here: every tree holds the
   same latest records, and the oldest leaves first. A sample that decays at random would remember
   further back in the same memory.
@@ -29,6 +38,7 @@
   differ in their last digits, and those culprits can come in any order.
 - A record that's scored against an empty sample scores 0.
 - A record with several values that aren't finite is refused in the name of the first.
+- Dimensions can share a name, and then the culprits can list it twice.
 - Records are duplicates if they're equal after scaling, and 0 equals -0.
 - Random numbers that are in range but not uniform, such as a constant, aren't refused. They give
   poor scores, and can make a tree as deep as the sample is large, which only slows it down.
