@@ -182,11 +182,12 @@ pub fn Detector.assess(self, record: [F64]) -> Verdict fails Problem {
     }
   }
 
-  // Nothing is flagged during warm-up. After it, a record is flagged unless too many of the earlier
-  // scores are as high as its own.
+  // Nothing is flagged during warm-up, or with a score below 1 / `sample_size`. Any other record is
+  // flagged unless too many of the earlier scores are as high as its own.
   claim if succeeds {
     result.is_flagged
       == (@warm_up_left() == 0
+        and result.score >= 1.0 / F64(@forest.capacity)
         and @history.scores.items().count(earlier => earlier >= result.score) < @flag_top)
   }
 
@@ -200,7 +201,10 @@ pub fn Detector.assess(self, record: [F64]) -> Verdict fails Problem {
   }
 
   claim if succeeds {
-    result.is_flagged == (result.rank is some(place) and place <= @flag_top)
+    result.is_flagged
+      == (result.rank is some(place)
+        and result.score >= 1.0 / F64(@forest.capacity)
+        and place <= @flag_top)
   }
 
   // A record that's no odder than any in the history is never flagged.

@@ -211,12 +211,14 @@ test "a lasting change is flagged at first, and then becomes normal" {
   expect verdicts[5].score == 0.0
 }
 
-test "a flag means that the score beats all but a few of the scores before it" (seed: u32) {
+test "a flag means that the score isn't tiny, and beats all but a few before it" (seed: u32) {
   var detector = at_origin(0), rng = random.new(seed), earlier = List<F64>()
   for _ in 0..30 {
     verdict = detector.observe([F64(rng.below(3)), F64(rng.below(2))], () => rng.float())
     expect verdict.is_flagged
-      == (earlier.size >= 4 + 5 and verdict.score > earlier.last_items(5).sorted()[3])
+      == (earlier.size >= 4 + 5
+        and verdict.score >= 0.25
+        and verdict.score > earlier.last_items(5).sorted()[3])
     earlier.push(verdict.score)
   }
 }

@@ -1,6 +1,6 @@
 // Checks the flags on streams that are nearly always flat, such as a count of errors.
 
-import oddness { Detector, Dimension, Verdict }
+import oddness { Detector, Dimension, Settings, Verdict }
 import random
 
 const errors = [Dimension { name: "errors" }]
@@ -35,4 +35,54 @@ test "a lone blip is flagged, and the ordinary records after it aren't" {
   after = verdicts[1001..1005]
   expect after.all(verdict => verdict.score == 1.0 / 65_536.0)
   expect after.map(verdict => verdict.rank) == [2, 3, 4, 5]
+}
+
+fn small_settings(edit rng: random.Rng) -> Settings {
+  history_size = 1 + rng.below(20)
+  Settings {
+    trees: 1 + rng.below(5),
+    sample_size: 1 + rng.below(12),
+    history_size,
+    flag_top: 1 + rng.below(history_size),
+  }
+}
+
+// Returns a stream of zeros with blips of many sizes, which may be rare or frequent.
+fn with_blips(count: Int, edit rng: random.Rng) -> List<F64> {
+  spacing = 2 + rng.below(30)
+  List.filled_by(count, _ => {
+    if rng.below(spacing) == 0 { 10.0.powi(rng.below(4)) } else { 0.0 }
+  })
+}
+
+test "a record that's the same as half of the sample is never flagged" (seed: u32) {
+  var rng = random.new(seed)
+  settings = small_settings(edit rng)
+  values = with_blips(100, edit rng)
+  var detector = Detector(errors, settings)
+  for at, verdict in observe_all(edit detector, values) {
+    twins = values[..at].last_items(settings.sample_size).count(x => x == values[at])
+    if 2 * twins >= settings.sample_size { expect not verdict.is_flagged }
+  }
+}
+
+test "a score of exactly 1 / sample_size is flagged, and a lower one isn't" {
+  var detector = Detector(errors, Settings { sample_size: 3, history_size: 3, flag_top: 3 })
+  verdicts = observe_all(edit detector, zeros(6) + [1.0, 1.0, 1.0])
+  expect flagged(verdicts) == [7, 8]
+  expect verdicts[6].score == 1.0
+  expect verdicts[7].score == 1.0 / 3.0 and verdicts[7].rank == 2
+  expect (verdicts[8].score - 1.0 / 9.0).abs() < 1e-15 and verdicts[8].rank == 3
+}
+
+// 49 and 103 are sizes for which `1.0 / size * size` is less than 1.
+test "rounding doesn't lose the flag of a score that's exactly 1 / sample_size" {
+  size = each(1, 5, 49, 103)
+  settings = Settings { trees: each(1, 7), sample_size: size, history_size: size, flag_top: size }
+  var detector = Detector(errors, settings)
+  _ = observe_all(edit detector, zeros(2 * size) + List.filled(size / 2, 1.0))
+
+  // With this record, the ones are as many as the zeros.
+  verdict = detector.assess([1.0])
+  expect verdict.score == 1.0 / F64(size) and verdict.is_flagged
 }
