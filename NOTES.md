@@ -1,10 +1,6 @@
 # Notes
 
 ## Open questions
-- Should a record need a minimum score to be flagged? SPEC.md only says that a flag is based on
-  earlier scores, so there's none. On a flat stream, each lone blip is then followed by four false
-  alarms with the defaults, at a score of 0.000015. Never flagging a score below 1 / `sample_size`
-  would stop those, but the flag would no longer follow from the rank alone.
 - Should a score of 1 always be flagged after warm-up? It isn't, since it ranks behind its ties. So
   on a flat stream with `flag_top` at 1, a tiny blip hides a huge spike that comes 300 records
   later. Flagging every 1 would catch it, but could flag more often than the settings say.
@@ -26,7 +22,8 @@
 6. A score is from 0 to 1. Its breakdown by dimension adds up to it, and has no negative part. How
    it's split never changes it, even in the last digit, since that would break ties.
 7. A call that's refused changes nothing.
-8. A verdict has a rank exactly when warm-up is over, and its flag agrees with that rank.
+8. A verdict has a rank exactly when warm-up is over. From then on, a record is flagged exactly when
+   its score is at least 1 / `sample_size`, and its rank is `flag_top` or better.
 9. No records or random numbers can stop the program, however large the sample is, so long as it
    fits in memory.
 

@@ -20,7 +20,8 @@ pub data Settings {
   sample_size: Positive = 256,  // How many of the latest records the trees hold.
 
   // A record is flagged if its score ranks in the top `flag_top` against the last `history_size`
-  // scores. So in a steady stream, these defaults flag about one record in 100.
+  // scores. So in a steady stream, these defaults flag about one record in 100. A score below
+  // 1 / `sample_size` is never flagged.
   history_size: Positive = 500,
   flag_top: Positive = 5,
 } where flag_top <= history_size
@@ -241,7 +242,15 @@ fn Detector.judge(self, point: [Coordinate]) -> Verdict {
   proof total_is_finite(breakdown)
   score = breakdown.sum(part => part.amount)
   rank = @history.rank(score)
-  Verdict { score, breakdown, rank, is_flagged: rank is some(place) and place <= @flag_top }
+  Verdict { score, breakdown, rank, is_flagged: @flags(score, rank) }
+}
+
+fn Detector.flags(self, score: F64, rank: Int?) -> Bool {
+  place = rank else return false
+
+  // Such a score displaces less than one record, but can still beat a history of zeros.
+  if score < 1.0 / F64(@forest.capacity) { return false }
+  place <= @flag_top
 }
 
 fn Detector.to_point(self, record: [F64]) -> Point {
