@@ -86,3 +86,19 @@ test "rounding doesn't lose the flag of a score that's exactly 1 / sample_size" 
   verdict = detector.assess([1.0])
   expect verdict.score == 1.0 / F64(size) and verdict.is_flagged
 }
+
+// Every 300th of 6,000 records is 1, and record 6,100 is a million.
+fn blips_then_spike() -> List<F64> {
+  List.filled_by(6000, at => if (at + 1) % 300 == 0 { 1.0 } else { 0.0 }) + zeros(99) + [1e6]
+}
+
+test "a huge spike is flagged, even when a long history is full of blips" {
+  var detector = Detector(errors, Settings { history_size: 5000 })
+  verdicts = observe_all(edit detector, blips_then_spike())
+  expect flagged(verdicts) == [5400, 5700, 6000, 6100]
+  for number in [5400, 5700, 6000] {
+    expect verdicts[number - 1].score == 1.0 and verdicts[number - 1].rank == 17
+  }
+
+  expect (verdicts[6099].score - 0.9999995).abs() < 1e-8 and verdicts[6099].rank == 18
+}
