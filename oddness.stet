@@ -10,6 +10,7 @@ import ./history { History }
 
 pub type Positive = forest.Positive
 pub type Scale = F64 where it.is_finite() and it > 0.0
+pub type Threshold = F64 where 0.0 < it <= 1.0
 
 // One field of a record. Cuts favor the dimensions whose values spread furthest, so each value is
 // first divided by its scale. Give the size of an ordinary swing, such as a standard deviation.
@@ -24,6 +25,9 @@ pub data Settings {
   // 1 / `sample_size` is never flagged.
   history_size: Positive = 500,
   flag_top: Positive = 5,
+
+  // A score at or above this is flagged whatever its rank. Give none to turn that off.
+  always_flag: Threshold? = 0.9,
 } where flag_top <= history_size
 
 // The part of a score that's due to cuts in one dimension.
@@ -101,6 +105,7 @@ pub type Detector {
   forest: Forest,
   history: History,
   flag_top: Positive,
+  always_flag: Threshold?,
 }
   claim @flag_top <= @history.capacity
   claim @dimensions.size == @forest.dimensions
@@ -118,6 +123,7 @@ pub fn Detector.new(dimensions: [Dimension], settings: Settings = Settings {}) -
     forest: Forest(dimensions.size, settings.trees, settings.sample_size),
     history: History(settings.history_size),
     flag_top: settings.flag_top,
+    always_flag: settings.always_flag,
   }
 }
 
@@ -184,12 +190,13 @@ pub fn Detector.assess(self, record: [F64]) -> Verdict fails Problem {
   }
 
   // Nothing is flagged during warm-up, or with a score below 1 / `sample_size`. Any other record is
-  // flagged unless too many of the earlier scores are as high as its own.
+  // flagged just if few of the earlier scores are as high as its own, or it reaches `always_flag`.
   claim if succeeds {
     result.is_flagged
       == (@warm_up_left() == 0
         and result.score >= 1.0 / F64(@forest.capacity)
-        and @history.scores.items().count(earlier => earlier >= result.score) < @flag_top)
+        and (@history.scores.items().count(earlier => earlier >= result.score) < @flag_top
+          or @reaches_always_flag(result.score)))
   }
 
   // There's a rank just when warm-up is over. It counts the record itself, and the scores in the
@@ -205,12 +212,17 @@ pub fn Detector.assess(self, record: [F64]) -> Verdict fails Problem {
     result.is_flagged
       == (result.rank is some(place)
         and result.score >= 1.0 / F64(@forest.capacity)
-        and place <= @flag_top)
+        and (place <= @flag_top or @reaches_always_flag(result.score)))
   }
 
-  // A record that's no odder than any in the history is never flagged.
-  claim if succeeds and result.is_flagged {
+  // Only `always_flag` can flag a record that's no odder than any in the history.
+  claim if succeeds and result.is_flagged and not @reaches_always_flag(result.score) {
     any earlier in @history.scores.items() { not earlier >= result.score }
+  }
+
+  // Unless `always_flag` is off, no history can hide a record that's cut off from the whole sample.
+  claim if succeeds and result.score >= 1.0 and @warm_up_left() == 0 {
+    result.is_flagged or @always_flag is none
   }
 
   // The score and its parts are finite, and aren't negative. The parts add up to the score.
@@ -292,6 +304,11 @@ spec fn Detector.is_set_to(self, settings: Settings) -> Bool {
     and @forest.capacity == settings.sample_size
     and @history.capacity == settings.history_size
     and @flag_top == settings.flag_top
+    and identical(@always_flag, settings.always_flag)
+}
+
+spec fn Detector.reaches_always_flag(self, score: F64) -> Bool {
+  @always_flag is some(threshold) and score >= threshold
 }
 
 spec fn latest<T: Exact>(items: [T], count: Int) -> [T] {

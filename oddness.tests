@@ -11,7 +11,8 @@ fn at_origin(count: Int, dimensions: [Dimension] = plane) -> Detector {
 }
 
 test "the defaults are those in the README" {
-  expect Settings {} == Settings { trees: 50, sample_size: 256, history_size: 500, flag_top: 5 }
+  expect Settings {}
+    == Settings { trees: 50, sample_size: 256, history_size: 500, flag_top: 5, always_flag: 0.9 }
   expect Dimension { name: "x" }.scale == 1.0
 }
 
@@ -33,14 +34,18 @@ test "with no settings, a record takes 50 random numbers, and warm-up takes 756 
 test "a detector can't be set up with numbers that make no sense" {
   expect Positive.of(0) is none and Positive.of(1) == 1
   expect Scale.of(each(0.0, -1.0, F64.infinity(), F64.nan())) is none
+  expect Threshold.of(each(0.0, -0.5, 1.0.nextafter(2.0), F64.nan())) is none
+  expect Threshold.of(5e-324) is not none and Threshold.of(1.0) is not none
 }
 
-test "the smallest settings work, with every rank but the last flagged" {
-  var detector =
-    Detector(plane, Settings { trees: 1, sample_size: 1, history_size: 1, flag_top: 1 })
+test "the smallest settings work, and flag the last rank only by always_flag" {
+  is_on = each(false, true)
+  var settings = Settings { trees: 1, sample_size: 1, history_size: 1, flag_top: 1 }
+  if not is_on { settings.always_flag = none }
+  var detector = Detector(plane, settings)
   verdicts = [0.0, 0.0, 5.0, 9.0, 9.0, 5.0].map(x => detector.observe([x, 0.0], () => 0.5))
   expect verdicts.map(verdict => verdict.score) == [0.0, 0.0, 1.0, 1.0, 0.0, 1.0]
-  expect verdicts.map(verdict => verdict.is_flagged) == [false, false, true, false, false, true]
+  expect verdicts.map(verdict => verdict.is_flagged) == [false, false, true, is_on, false, true]
 }
 
 test "the first record has nothing to stand out from" {
@@ -211,14 +216,14 @@ test "a lasting change is flagged at first, and then becomes normal" {
   expect verdicts[5].score == 0.0
 }
 
-test "a flag means that the score isn't tiny, and beats all but a few before it" (seed: u32) {
+test "a flag means that the score is huge, or isn't tiny and beats most before it" (seed: u32) {
   var detector = at_origin(0), rng = random.new(seed), earlier = List<F64>()
   for _ in 0..30 {
     verdict = detector.observe([F64(rng.below(3)), F64(rng.below(2))], () => rng.float())
     expect verdict.is_flagged
       == (earlier.size >= 4 + 5
         and verdict.score >= 0.25
-        and verdict.score > earlier.last_items(5).sorted()[3])
+        and (verdict.score > earlier.last_items(5).sorted()[3] or verdict.score >= 0.9))
     earlier.push(verdict.score)
   }
 }

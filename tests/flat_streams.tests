@@ -1,6 +1,6 @@
 // Checks the flags on streams that are nearly always flat, such as a count of errors.
 
-import oddness { Detector, Dimension, Settings, Verdict }
+import oddness { Detector, Dimension, Settings, Threshold, Verdict }
 import random
 
 const errors = [Dimension { name: "errors" }]
@@ -28,7 +28,7 @@ fn flagged(verdicts: [Verdict]) -> List<Int> {
 }
 
 test "a lone blip is flagged, and the ordinary records after it aren't" {
-  var detector = Detector(errors)
+  var detector = Detector(errors, each(Settings {}, Settings { always_flag: 0.00001 }))
   verdicts = observe_all(edit detector, zeros(1000) + [1.0] + zeros(10))
   expect flagged(verdicts) == [1001]
 
@@ -37,13 +37,14 @@ test "a lone blip is flagged, and the ordinary records after it aren't" {
   expect after.map(verdict => verdict.rank) == [2, 3, 4, 5]
 }
 
-fn small_settings(edit rng: random.Rng) -> Settings {
+fn small_settings(always_flag: Threshold?, edit rng: random.Rng) -> Settings {
   history_size = 1 + rng.below(20)
   Settings {
     trees: 1 + rng.below(5),
     sample_size: 1 + rng.below(12),
     history_size,
     flag_top: 1 + rng.below(history_size),
+    always_flag,
   }
 }
 
@@ -55,9 +56,12 @@ fn with_blips(count: Int, edit rng: random.Rng) -> List<F64> {
   })
 }
 
-test "a record that's the same as half of the sample is never flagged" (seed: u32) {
+test "a record that's the same as half of the sample is never flagged" (
+  always_flag: Threshold?,
+  seed: u32,
+) {
   var rng = random.new(seed)
-  settings = small_settings(edit rng)
+  settings = small_settings(always_flag, edit rng)
   values = with_blips(100, edit rng)
   var detector = Detector(errors, settings)
   for at, verdict in observe_all(edit detector, values) {
@@ -101,4 +105,62 @@ test "a huge spike is flagged, even when a long history is full of blips" {
   }
 
   expect (verdicts[6099].score - 0.9999995).abs() < 1e-8 and verdicts[6099].rank == 18
+}
+
+test "with always_flag off, those blips hide the spike" {
+  var detector = Detector(errors, Settings { history_size: 5000, always_flag: none })
+  expect flagged(observe_all(edit detector, blips_then_spike())) == []
+}
+
+test "by default, no blips hide a spike that's far beyond them" (seed: u32) {
+  var rng = random.new(seed)
+  settings = small_settings(Settings {}.always_flag, edit rng)
+  var detector = Detector(errors, settings)
+  for x in with_blips(100, edit rng) {
+    _ = detector.observe([x], () => rng.float())
+    for spike in [-1e6, 1e6] {
+      expect detector.assess([spike]).is_flagged == not detector.is_warming_up()
+    }
+  }
+}
+
+test "always_flag adds the flags that reach it, and changes nothing else" (
+  always_flag: Threshold,
+  seed: u32,
+) {
+  var rng = random.new(seed)
+  settings = small_settings(always_flag, edit rng)
+  values = with_blips(100, edit rng)
+  var on = Detector(errors, settings)
+  var off = Detector(errors, Settings { ..settings, always_flag: none })
+  expected = observe_all(edit off, values).map(verdict => {
+    lowest = max(always_flag, 1.0 / F64(settings.sample_size))
+    is_added = verdict.rank is not none and verdict.score >= lowest
+    Verdict { ..verdict, is_flagged: verdict.is_flagged or is_added }
+  })
+
+  expect observe_all(edit on, values) == expected
+}
+
+test "a blip can still hide a score that's below always_flag" {
+  var detector = Detector(errors, Settings { flag_top: 1 })
+  _ = observe_all(edit detector, zeros(1000) + [1.0] + zeros(99))
+  (high, low) = (detector.assess([10.0]), detector.assess([2.0]))
+  expect high.score.to_fixed(3) == "0.950" and high.rank == 2 and high.is_flagged
+  expect low.score.to_fixed(3) == "0.749" and low.rank == 2 and not low.is_flagged
+}
+
+test "a score of exactly always_flag is flagged, and a lower one isn't" {
+  always_flag: Threshold = each(0.75, 0.75.nextafter(1.0), 0.9)
+  settings = Settings { sample_size: 2, history_size: 1, flag_top: 1, always_flag }
+  var detector = Detector(errors, settings)
+  verdict = observe_all(edit detector, [0.0, 0.0, 0.0, 1.0, 2.0])[4]
+  expect verdict.score == 0.75 and verdict.rank == 2
+  expect verdict.is_flagged == (always_flag == 0.75)
+}
+
+test "a score of 1 isn't flagged during warm-up" {
+  var detector = Detector(errors)
+  verdict = observe_all(edit detector, zeros(100) + [1e6])[100]
+  expect verdict.score == 1.0 and verdict.rank is none and not verdict.is_flagged
 }
