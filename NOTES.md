@@ -1,9 +1,6 @@
 # Notes
 
 ## Open questions
-- Should a score of 1 always be flagged after warm-up? It isn't, since it ranks behind its ties. So
-  on a flat stream with `flag_top` at 1, a tiny blip hides a huge spike that comes 300 records
-  later. Flagging every 1 would catch it, but could flag more often than the settings say.
 - Does anyone need a history of over 100,000 scores? Each rank reads all of it, which by then costs
   more than the trees do. A sorted index would avoid that, but would have to be proved too.
 - SPEC.md doesn't say how the sample turns over. It's a sliding window here: every tree holds the
@@ -23,14 +20,15 @@
    it's split never changes it, even in the last digit, since that would break ties.
 7. A call that's refused changes nothing.
 8. A verdict has a rank exactly when warm-up is over. From then on, a record is flagged exactly when
-   its score is at least 1 / `sample_size`, and its rank is `flag_top` or better.
-9. No records or random numbers can stop the program, however large the sample is, so long as it
-   fits in memory.
+   its score is at least 1 / `sample_size`, and either its rank is `flag_top` or better or its score
+   reaches `always_flag`. A score below 1 / `sample_size` is never flagged, whatever the settings.
+9. Against the same history, if a score is flagged then so is every higher one.
+10. No records or random numbers can stop the program, however large the sample is, so long as it
+    fits in memory.
 
 ## Other rules
 - Scores from before the sample is full aren't kept for ranking, since they run high.
-- A score ranks behind the earlier ones that it ties with, so a stream that never changes is never
-  flagged.
+- A score ranks behind the earlier ones that it ties with.
 - The parts of a score are rounded so that they add up exactly. So parts that should be equal can
   differ in their last digits, and those culprits can come in any order.
 - A record that's scored against an empty sample scores 0.

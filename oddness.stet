@@ -262,7 +262,7 @@ fn Detector.flags(self, score: F64, rank: Int?) -> Bool {
 
   // Such a score displaces less than one record, but can still beat a history of zeros.
   if score < 1.0 / F64(@forest.capacity) { return false }
-  place <= @flag_top
+  place <= @flag_top or (@always_flag is some(threshold) and score >= threshold)
 }
 
 fn Detector.to_point(self, record: [F64]) -> Point {

@@ -164,3 +164,11 @@ test "a score of 1 isn't flagged during warm-up" {
   verdict = observe_all(edit detector, zeros(100) + [1e6])[100]
   expect verdict.score == 1.0 and verdict.rank is none and not verdict.is_flagged
 }
+
+test "a spike that has a twin in the sample scores a half, and needs its rank" {
+  flag_top = each(1, 2)
+  var detector = Detector(errors, Settings { flag_top })
+  verdict = observe_all(edit detector, zeros(1000) + [1e6] + zeros(99) + [1e6])[1100]
+  expect verdict.score.to_fixed(2) == "0.50" and verdict.rank == 2
+  expect verdict.is_flagged == (flag_top == 2)
+}
