@@ -1,18 +1,12 @@
 # Notes
 
 ## Open questions
-- Does anyone need a history of over 100,000 scores? Each rank reads all of it, which by then costs
-  more than the trees do. A sorted index would avoid that, but would have to be proved too.
-- SPEC.md doesn't say how the sample turns over. It's a sliding window here: every tree holds the
-  same latest records, and the oldest leaves first. A sample that decays at random would remember
-  further back in the same memory.
-- SPEC.md doesn't say whether an odd record is learned. It is, so that a lasting change becomes the
-  new normal, and isn't flagged for ever.
+None.
 
 ## Rules that must always hold
 1. Scoring a record never changes the forest.
 2. Every node's count and bounding box match the points beneath it exactly, including duplicates.
-3. Every tree holds the latest records and no others.
+3. Every tree holds the same latest records, flagged or not, and no others.
 4. Nothing is flagged during warm-up, and after that a flag depends only on the record's score and
    on earlier scores.
 5. A record is always scored before it's learned, so it can't make itself look normal.
@@ -27,7 +21,8 @@
     fits in memory.
 
 ## Other rules
-- Scores from before the sample is full aren't kept for ranking, since they run high.
+- Scores from before the sample is full aren't kept for ranking, since they run high. Every
+  later score is, flagged or not.
 - A score ranks behind the earlier ones that it ties with.
 - The parts of a score are rounded so that they add up exactly. So parts that should be equal can
   differ in their last digits, and those culprits can come in any order.
