@@ -7,6 +7,7 @@ import ./forest/bounds { Coordinate, Draw, Point }
 import ./forest/forest { Forest }
 import ./forest/tree
 import ./history { History }
+import ./window { Window }
 
 pub type Positive = forest.Positive
 pub type Scale = F64 where it.is_finite() and it > 0.0
@@ -18,7 +19,7 @@ pub data Dimension { name: Text, scale: Scale = 1.0 }
 
 pub data Settings {
   trees: Positive = 50,         // More trees give steadier scores, and take longer.
-  sample_size: Positive = 256,  // How many of the latest records the trees hold.
+  sample_size: Positive = 256,  // How many of the latest shingles the trees hold.
 
   // A record is flagged if its score ranks in the top `flag_top` against the last `history_size`
   // scores. So in a steady stream, these defaults flag about one record in 100. A score below
@@ -28,20 +29,24 @@ pub data Settings {
 
   // A score at or above this is flagged whatever its rank. Give none to turn that off.
   always_flag: Threshold? = 0.9,
+
+  // A record's shingle is this many of the latest records, ending with itself. That's what is
+  // scored and learned, so a size above 1 notices ordinary values that come in an odd order.
+  shingle_size: Positive = 1,
 } where flag_top <= history_size
 
-// The part of a score that's due to cuts in one dimension.
+// The part of a score that's due to cuts in one dimension, across the whole shingle.
 pub data Contribution { name: Text, amount: F64 }
 
 pub data Verdict {
-  // The share of the sample that the record is cut off from, on average, from 0 to 1.
+  // The share of the sample that the shingle is cut off from, on average, from 0 to 1.
   score: F64,
 
   // The score's parts, in the order of the dimensions.
   breakdown: List<Contribution>,
 
   // 1 if the score is above all those in the history, 2 if it's above all but one, and so on.
-  // It's none during warm-up.
+  // It's none during warm-up, and for a record that has no shingle.
   rank: Int?,
   is_flagged: Bool,
 }
@@ -102,41 +107,46 @@ Problem is Shown {
 
 pub type Detector {
   dimensions: List<Dimension>,
+  window: Window,
   forest: Forest,
   history: History,
   flag_top: Positive,
   always_flag: Threshold?,
 }
   claim @flag_top <= @history.capacity
-  claim @dimensions.size == @forest.dimensions
+  claim @dimensions.size == @window.dimensions
+  claim @forest.dimensions == @window.shingle_size * @window.dimensions
   claim @history.scores.size == 0 or @forest.is_full()
 
 pub fn Detector.new(dimensions: [Dimension], settings: Settings = Settings {}) -> Detector {
   require not dimensions.is_empty()
+  require settings.shingle_size <= Size.largest() / dimensions.size  // A shingle is one list.
 
   claim result.warm_up_left() == settings.sample_size + settings.history_size
   claim result.forest.sample.size == 0 and identical(result.dimensions, dimensions)
+  claim result.window.earlier.size == 0
   claim result.is_set_to(settings)
 
   Detector {
     dimensions,
-    forest: Forest(dimensions.size, settings.trees, settings.sample_size),
+    window: Window(dimensions.size, settings.shingle_size),
+    forest: Forest(settings.shingle_size * dimensions.size, settings.trees, settings.sample_size),
     history: History(settings.history_size),
     flag_top: settings.flag_top,
     always_flag: settings.always_flag,
   }
 }
 
-// Warm-up lasts for the first `sample_size` + `history_size` records, and none of them is flagged.
+// Warm-up lasts for the first `sample_size` + `history_size` shingles, and none of them is flagged.
 pub fn Detector.is_warming_up(self) -> Bool {
   claim result == (@warm_up_left() > 0)
 
   not @history.is_full()
 }
 
-// Scores a record, and then learns it. The record has a value for each dimension, in their order.
-// `random` is called once for each tree, and returns a uniform number from 0 up to but not
-// including 1.
+// Scores a record's shingle, and then learns it. The record has a value for each dimension, in
+// their order. `random` is called once for each tree, and returns a uniform number from 0 up to but
+// not including 1. A record that has no shingle scores 0, and is only kept for those to come.
 pub fn Detector.observe(edit self, record: [F64], random: fn() -> F64) -> Verdict fails Problem {
   // The verdict is the one from before the record was learned.
   claim if succeeds { identical(result, (old self).assess(record)) }
@@ -144,34 +154,56 @@ pub fn Detector.observe(edit self, record: [F64], random: fn() -> F64) -> Verdic
   claim if (old self).accepts(record) { succeeds or fails :bad_random(_) } else { fails }
   claim if fails :bad_random(number) { (old self).accepts(record) and not 0.0 <= number < 1.0 }
 
-  // The record joins the sample, and its score joins the history once the sample is full.
+  // The record is kept for as long as a shingle could hold it.
+  spec has_shingle = (old self).has_shingle()
   claim if succeeds {
     identical(
-      @forest.sample.items(),
-      latest(old @forest.sample.items() + [(old self).to_point(record)], @forest.capacity),
+      @window.earlier.items(),
+      latest(old @window.earlier.items() + [(old self).to_point(record)], @shingle_size() - 1),
     )
   }
 
-  claim if succeeds and (old self).forest.is_full() {
+  // Its shingle joins the sample, and its score joins the history once the sample is full.
+  claim if succeeds and has_shingle {
+    identical(
+      @forest.sample.items(),
+      latest(
+        old @forest.sample.items() + [(old self).window.joined((old self).to_point(record))],
+        @forest.capacity,
+      ),
+    )
+  }
+
+  claim if succeeds and has_shingle and (old self).forest.is_full() {
     identical(
       @history.scores.items(),
       latest(old @history.scores.items() + [result.score], @history.capacity),
     )
   }
 
-  claim if succeeds { @warm_up_left() == max((old self).warm_up_left() - 1, 0) }
+  claim if succeeds and has_shingle { @warm_up_left() == max((old self).warm_up_left() - 1, 0) }
+  claim if not has_shingle {
+    identical(@forest, old @forest) and identical(@history, old @history)
+  }
+
   claim identical(@dimensions, old @dimensions)
   claim every settings: Settings { @is_set_to(settings) == (old self).is_set_to(settings) }
 
   // All that can be refused comes before the first edit.
   point = @to_point(record)
+  shingle = @window.shingle(point) else {
+    @window.add(point)
+    return @blank_verdict()
+  }
+
   draws = List.filled_by(@forest.tree_count, _ => to_draw(random()))
 
-  verdict = @judge(point)
+  verdict = @judge(shingle)
 
   // Scores against a part-filled sample run high, and would hide the first odd records.
   if @forest.is_full() { @history.add(verdict.score) }
-  @forest.learn(point, draws)
+  @forest.learn(shingle, draws)
+  @window.add(point)
   verdict
 }
 
@@ -189,19 +221,26 @@ pub fn Detector.assess(self, record: [F64]) -> Verdict fails Problem {
     }
   }
 
-  // Nothing is flagged during warm-up, or with a score below 1 / `sample_size`. Any other record is
-  // flagged just if few of the earlier scores are as high as its own, or it reaches `always_flag`.
+  // Nothing is flagged during warm-up, without a shingle, or with a score below 1 / `sample_size`.
+  // Any other record is flagged just if few of the earlier scores are as high as its own, or it
+  // reaches `always_flag`.
   claim if succeeds {
     result.is_flagged
       == (@warm_up_left() == 0
+        and @has_shingle()
         and result.score >= 1.0 / F64(@forest.capacity)
         and (@history.scores.items().count(earlier => earlier >= result.score) < @flag_top
           or @reaches_always_flag(result.score)))
   }
 
-  // There's a rank just when warm-up is over. It counts the record itself, and the scores in the
-  // full history that are as high as its own. The flag agrees with it.
-  claim if succeeds { (result.rank is none) == (@warm_up_left() > 0) }
+  claim if succeeds and not @has_shingle() { result.score == 0.0 }
+
+  // There's a rank just when warm-up is over and there's a shingle. It counts the record itself,
+  // and the scores in the full history that are as high as its own. The flag agrees with it.
+  claim if succeeds {
+    (result.rank is none) == (@warm_up_left() > 0 or not @has_shingle())
+  }
+
   claim if succeeds and result.rank is some(place) {
     @history.scores.size == @history.capacity
       and place == 1 + @history.scores.items().count(earlier => earlier >= result.score)
@@ -240,15 +279,25 @@ pub fn Detector.assess(self, record: [F64]) -> Verdict fails Problem {
       and every d, part in result.breakdown { part.name == @dimensions[d].name }
   }
 
-  @judge(@to_point(record))
+  shingle = @window.shingle(@to_point(record)) else return @blank_verdict()
+  @judge(shingle)
 }
 
-fn Detector.judge(self, point: [Coordinate]) -> Verdict {
-  proved require point.size == @dimensions.size
+// The verdict on a record that has no shingle.
+fn Detector.blank_verdict(self) -> Verdict {
+  breakdown = @dimensions.map(field => Contribution { name: field.name, amount: 0.0 })
+  Verdict { score: 0.0, breakdown, rank: none, is_flagged: false }
+}
 
-  amounts = @forest.displacement(point)
-  breakdown = List.filled_by(amounts.size, d => {
-    Contribution { name: @dimensions[d].name, amount: amounts[d] }
+fn Detector.judge(self, shingle: [Coordinate]) -> Verdict {
+  proved require shingle.size == @forest.dimensions
+
+  // Regrouping the amounts changes how their sum rounds, so the totals are fitted to it again.
+  amounts = @forest.displacement(shingle)
+  var by_dimension = @window.by_dimension(amounts)
+  forest.round_parts(edit by_dimension, amounts.sum())
+  breakdown = List.filled_by(by_dimension.size, d => {
+    Contribution { name: @dimensions[d].name, amount: by_dimension[d] }
   })
 
   proof total_is_finite(breakdown)
@@ -266,12 +315,12 @@ fn Detector.flags(self, score: F64, rank: Int?) -> Bool {
 }
 
 fn Detector.to_point(self, record: [F64]) -> Point {
-  claim if succeeds { result.size == @forest.dimensions }
+  claim if succeeds { result.size == @dimensions.size }
   claim if succeeds {
     result.size == record.size and every d, x in result { x == record[d] / @dimensions[d].scale }
   }
 
-  if record.size != @forest.dimensions { fail Problem.wrong_size(record.size, @dimensions.size) }
+  if record.size != @dimensions.size { fail Problem.wrong_size(record.size, @dimensions.size) }
   List.filled_by(record.size, d => {
     Coordinate.of(record[d] / @dimensions[d].scale)
       else fail Problem.not_finite(@dimensions[d].name)
@@ -282,12 +331,20 @@ fn to_draw(number: F64) -> Draw { Draw.of(number) else fail Problem.bad_random(n
 
 // The claims above are written in terms of these definitions, which are never compiled.
 
-// How many more records have to be observed before one can be flagged.
+// How many more shingles have to be learned before one can be flagged.
 pub spec fn Detector.warm_up_left(self) -> Int {
   (@forest.capacity - @forest.sample.size) + (@history.capacity - @history.scores.size)
 }
 
 internal spec fn Detector.tree_count(self) -> Int { @forest.tree_count }
+
+internal spec fn Detector.shingle_size(self) -> Int { @window.shingle_size }
+
+// Whether the next record will have a shingle.
+pub spec fn Detector.has_shingle(self) -> Bool { @window.earlier.size == @shingle_size() - 1 }
+
+// How many records the next one follows, of those that its shingle needs.
+internal spec fn Detector.run_length(self) -> Int { @window.earlier.size }
 
 pub spec fn Detector.accepts(self, record: [F64]) -> Bool {
   record.size == @dimensions.size
@@ -305,6 +362,7 @@ spec fn Detector.is_set_to(self, settings: Settings) -> Bool {
     and @history.capacity == settings.history_size
     and @flag_top == settings.flag_top
     and identical(@always_flag, settings.always_flag)
+    and @shingle_size() == settings.shingle_size
 }
 
 spec fn Detector.reaches_always_flag(self, score: F64) -> Bool {

@@ -13,6 +13,7 @@ fn at_origin(count: Int, dimensions: [Dimension] = plane) -> Detector {
 test "the defaults are those in the README" {
   expect Settings {}
     == Settings { trees: 50, sample_size: 256, history_size: 500, flag_top: 5, always_flag: 0.9 }
+  expect Settings {}.shingle_size == 1
   expect Dimension { name: "x" }.scale == 1.0
 }
 

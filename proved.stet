@@ -8,7 +8,7 @@ must terminate
 import ./oddness { Detector, Dimension, Settings }
 
 // Whatever a new detector is given, it flags none of its first `sample_size` + `history_size`
-// records. This returns the position of the first record that's flagged.
+// shingles. This returns the position of the first record that's flagged.
 //
 // The claims of `observe` are proved for the closures that it's given here, so this one can return
 // any floats at all, including those that are refused.
@@ -18,13 +18,17 @@ pub fn first_flag(
   records: [List<F64>],
   edit numbers: Deque<F64>,
 ) -> Int? {
-  require not dimensions.is_empty()
+  require not dimensions.is_empty(), settings.shingle_size <= Size.largest() / dimensions.size
 
-  claim if succeeds and result is some(at) { at >= settings.sample_size + settings.history_size }
+  spec unshingled = settings.shingle_size - 1
+  spec warm_up = settings.sample_size + settings.history_size
+  claim if succeeds and result is some(at) { at >= unshingled + warm_up }
 
   var detector = Detector(dimensions, settings)
   for at, record in records {
-    invariant detector.warm_up_left() == max(settings.sample_size + settings.history_size - at, 0)
+    invariant detector.shingle_size() == settings.shingle_size
+    invariant detector.run_length() == min(at, unshingled)
+    invariant detector.warm_up_left() == max(warm_up - max(at - unshingled, 0), 0)
 
     verdict = detector.observe(record, () => numbers.pop_front() else F64.nan())
     if verdict.is_flagged { return at }
@@ -43,16 +47,16 @@ pub proof fn odder_ranks_no_worse(detector: Detector, odder: [F64], other: [F64]
   }
 }
 
-// A good record takes one random number for each tree, and is refused just when one of those is out
-// of range. A bad record takes none.
+// A good record that has a shingle takes one random number for each tree, and is refused just when
+// one of those is out of range. A bad record takes none, and nor does one that has no shingle.
 pub fn observe_with(edit detector: Detector, record: [F64], edit numbers: Deque<F64>) {
   proved require numbers.size >= detector.tree_count()
 
-  spec trees = (old detector).tree_count()
+  spec needed = if (old detector).has_shingle() { (old detector).tree_count() } else { 0 }
   spec is_good = (old detector).accepts(record)
   spec offered = old numbers.items()
-  claim succeeds == (is_good and every i in 0..trees { 0.0 <= offered[i] < 1.0 })
-  claim if succeeds { numbers.size == offered.size - trees }
+  claim succeeds == (is_good and every i in 0..needed { 0.0 <= offered[i] < 1.0 })
+  claim if succeeds { numbers.size == offered.size - needed }
   claim if not is_good { numbers.size == offered.size }
 
   _ = detector.observe(record, () => numbers.pop_front() else F64.nan())

@@ -46,8 +46,8 @@ pub fn Forest.displacement(self, point: [Coordinate]) -> List<F64> {
 
 // Takes parts that add up to the whole apart from rounding, and makes their sum from the left
 // exact. A part of 0 stays 0.
-fn round_parts(edit parts: [F64], whole: F64) {
-  proved require 0.0 <= whole <= 1.0 and every part in parts { part >= 0.0 }
+pub fn round_parts(edit parts: [F64], whole: F64) {
+  proved require whole >= 0.0 and whole.is_finite() and every part in parts { part >= 0.0 }
 
   claim every part in parts { 0.0 <= part <= whole }
 

@@ -2,30 +2,9 @@
 
 import oddness { Detector, Dimension, Settings, Threshold, Verdict }
 import random
+import ./helpers { flagged, observe_all, zeros }
 
 const errors = [Dimension { name: "errors" }]
-
-fn zeros(count: Int) -> List<F64> { List.filled(count, 0.0) }
-
-// Returns each value's verdict, having checked that `assess` gives the same one.
-fn observe_all(edit detector: Detector, values: [F64]) -> List<Verdict> {
-  var rng = random.new(1)
-  values.map(x => {
-    assessed = detector.assess([x])
-    expect detector.observe([x], () => rng.float()) == assessed
-    assessed
-  })
-}
-
-// Returns the numbers of the flagged records, counting from 1.
-fn flagged(verdicts: [Verdict]) -> List<Int> {
-  var numbers = List<Int>()
-  for at, verdict in verdicts {
-    if verdict.is_flagged { numbers.push(at + 1) }
-  }
-
-  numbers
-}
 
 test "a lone blip is flagged, and the ordinary records after it aren't" {
   var detector = Detector(errors, each(Settings {}, Settings { always_flag: 0.00001 }))

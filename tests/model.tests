@@ -1,0 +1,99 @@
+// Compares a detector with one of size 1, whose records are laid end to end by hand.
+
+import oddness { Contribution, Detector, Dimension, Settings, Verdict }
+import random
+
+type Model {
+  dimensions: List<Dimension>,
+  shingle_size: Int,
+  plain: Detector,
+  run: List<List<F64>> = [],  // Every record that has been observed.
+}
+
+fn Model.new(dimensions: [Dimension], settings: Settings) -> Model {
+  repeated = List.filled(settings.shingle_size, copy dimensions).flat_map(fields => fields)
+  plain = Detector(repeated, Settings { ..settings, shingle_size: 1 })
+  Model { dimensions, shingle_size: settings.shingle_size, plain }
+}
+
+// Observes a record, and expects the verdict that the real detector gave for it.
+fn Model.check(edit self, record: [F64], verdict: Verdict, edit rng: random.Rng) {
+  @run.push(record)
+  if @run.size < @shingle_size {
+    breakdown = @dimensions.map(field => Contribution { name: field.name, amount: 0.0 })
+    expect verdict == Verdict { score: 0.0, breakdown, rank: none, is_flagged: false }
+    return
+  }
+
+  long = @run.last_items(@shingle_size).flat_map(values => values)
+  expected = @plain.observe(long, () => rng.float())
+  expect verdict.score == expected.score
+  expect verdict.rank == expected.rank and verdict.is_flagged == expected.is_flagged
+
+  expect verdict.breakdown.map(part => part.name) == @dimensions.map(field => field.name)
+  expect_split(
+    verdict.score,
+    verdict.breakdown.map(part => part.amount),
+    @dimensions.map(field => {
+      expected.breakdown.filter(part => part.name == field.name).sum(part => part.amount)
+    }),
+  )
+}
+
+// Expects amounts that add up exactly to the score, and only differ from the model's by rounding.
+fn expect_split(score: F64, amounts: [F64], modeled: [F64]) {
+  expect amounts.size == modeled.size and amounts.sum() == score
+  for i, amount in amounts {
+    expect amount >= 0.0
+    expect (amount - modeled[i]).abs() <= if modeled[i] == 0.0 { 0.0 } else { 1e-14 * score }
+  }
+}
+
+fn small_settings(edit rng: random.Rng) -> Settings {
+  history_size = 1 + rng.below(10)
+  Settings {
+    trees: 1 + rng.below(4),
+    sample_size: 1 + rng.below(16),
+    history_size,
+    flag_top: 1 + rng.below(history_size),
+    always_flag: if rng.below(2) == 0 { none } else { 0.5 },
+    shingle_size: 1 + rng.below(5),
+  }
+}
+
+// Returns 0, or else noise or a blip of any size, so that there are both ties and spikes.
+fn next_value(spacing: Int, edit rng: random.Rng) -> F64 {
+  if rng.below(spacing) > 0 { return 0.0 }
+  [1.0, rng.normal(), 10.0.powi(rng.below(41) - 20)][rng.below(3)]
+}
+
+test "shingles are judged as one long record would be, whatever comes between them" (seed: u32) {
+  var rng = random.new(seed)
+  settings = small_settings(edit rng)
+  spacing = 1 + rng.below(12)
+  dimensions =
+    List.filled_by(1 + rng.below(4), d => { Dimension { name: "{d}", scale: 0.1 + rng.float() } })
+
+  var detector = Detector(dimensions, settings), model = Model(dimensions, settings)
+  var draws = random.new(seed), model_draws = random.new(seed)
+  for _ in 0..150 {
+    record = dimensions.map(_ => next_value(spacing, edit rng))
+    assessed = detector.assess(record)
+    match rng.below(20) {
+      0 => {}  // This one is only assessed.
+      1 => expect detector.observe(record[1..], () => draws.float()) fails :wrong_size(_, _)
+      2 => {
+        bad = record[1..] + [F64.nan()]
+        expect detector.observe(bad, () => draws.float()) fails :not_finite(_)
+      }
+      3 if model.run.size >= settings.shingle_size - 1 =>
+        expect detector.observe(record, () => 1.0) fails :bad_random(_)
+      else => {
+        expect detector.observe(record, () => draws.float()) == assessed
+        model.check(record, assessed, edit model_draws)
+      }
+    }
+
+    expect detector.is_warming_up() == model.plain.is_warming_up()
+  }
+}

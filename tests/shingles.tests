@@ -1,0 +1,84 @@
+// Checks streams whose records are scored in shingles.
+
+import math { tau }
+import oddness { Detector, Dimension, Settings }
+import random
+import ./helpers { flagged, observe_all, zeros }
+
+const level = [Dimension { name: "level" }]
+
+fn of_size(shingle_size: Int) -> Detector { Detector(level, Settings { shingle_size }) }
+
+// Returns 1,000 records that count up from 0, and start again at `period`.
+fn cycling(period: Int) -> List<F64> { List.filled_by(1000, at => F64(at % period)) }
+
+test "a repeat in an alternating stream is flagged with a size of 2, and missed with 1" {
+  var paired = of_size(2), single = of_size(1)
+  verdicts = observe_all(edit paired, cycling(2) + [1.0])
+  expect verdicts[1000].score == 0.5 and verdicts[1000].rank == 1
+  expect flagged(verdicts) == [1001]
+
+  unpaired = observe_all(edit single, cycling(2) + [1.0])
+  expect unpaired[1000].score.to_fixed(5) == "0.00388" and flagged(unpaired) == []
+}
+
+test "a record that's refused or only assessed joins no shingle" {
+  var detector = of_size(2)
+  _ = observe_all(edit detector, cycling(2))
+  verdict = detector.assess([1.0])
+
+  _ = detector.assess([0.0])
+  expect detector.observe([F64.nan()], () => 0.5) fails :not_finite("level")
+  expect detector.observe([0.0], () => 1.0) fails :bad_random(_)
+  expect detector.observe([1.0], () => 0.5) == verdict and verdict.score == 0.5
+}
+
+// Observes a 0. Returns how many random numbers that took, and whether it got a rank.
+fn observe_zero(edit detector: Detector) -> (Int, Bool) {
+  var numbers = 0
+  verdict = detector.observe([0.0], () => {
+    numbers += 1
+    0.5
+  })
+
+  (numbers, verdict.rank is not none)
+}
+
+const small = Settings { trees: 2, sample_size: 4, history_size: 2, flag_top: 1, shingle_size: 3 }
+
+test "the first records take no random numbers, and don't count toward warm-up" {
+  var detector = Detector(level, small)
+  for number in 1..=12 {
+    expect observe_zero(edit detector) == (if number <= 2 { 0 } else { 2 }, number >= 9)
+    expect detector.is_warming_up() == (number < 8)
+  }
+}
+
+test "with a size of 12 and the defaults, record 768 is the first with a rank" {
+  var detector = of_size(12)
+  for number in 1..=768 { expect observe_zero(edit detector).1 == (number == 768) }
+}
+
+test "a blip is flagged for as long as it's in the shingle" {
+  var detector = of_size(3)
+  verdicts = observe_all(edit detector, zeros(1000) + [1.0] + zeros(10))
+  expect flagged(verdicts) == [1001, 1002, 1003]
+  expect verdicts[1000..1003].map(verdict => verdict.score.to_fixed(3))
+    == ["1.000", "0.998", "0.996"]
+}
+
+test "a wave that drops to its midline is caught in at least 25 of 30 trials" {
+  set_time_limit(120s)
+  var rng = random.new(1), caught = 0
+  for _ in 0..30 {
+    var detector = of_size(12)
+    for t in 0..1000 + rng.below(501) {
+      _ = detector.observe([(tau * F64(t) / 48.0).sin() + 0.03 * rng.normal()], () => rng.float())
+    }
+
+    verdicts = zeros(5).map(x => detector.observe([x], () => rng.float()))
+    if flagged(verdicts) != [] { caught += 1 }
+  }
+
+  expect caught >= 25
+}

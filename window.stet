@@ -1,0 +1,54 @@
+// The latest records, which are laid end to end with a new one to make its shingle.
+
+import ./forest/bounds { Coordinate, Point }
+import ./forest/forest { Positive }
+
+pub type Window {
+  pub readonly dimensions: Positive,
+  pub readonly shingle_size: Positive,
+  pub readonly earlier: Deque<Point>,  // What the next shingle starts with. The oldest is first.
+}
+  claim @earlier.size < @shingle_size
+  claim every point in @earlier.items() { point.size == @dimensions }
+
+pub fn Window.new(dimensions: Positive, shingle_size: Positive) -> Window {
+  Window { dimensions, shingle_size, earlier: Deque() }
+}
+
+// Returns the shingle that ends with this point, or none if too few have come before it.
+pub fn Window.shingle(self, point: [Coordinate]) -> Point? {
+  proved require point.size == @dimensions
+
+  claim (result is none) == (@earlier.size < @shingle_size - 1)
+  claim if result is some(shingle) {
+    identical(shingle, @joined(point)) and shingle.size == @shingle_size * @dimensions
+  }
+
+  if @earlier.size < @shingle_size - 1 { return none }
+  var shingle = List<Coordinate>()
+  for before in @earlier { shingle.extend(before) }
+  shingle.extend(point)
+  shingle
+}
+
+// Adds a point, and forgets the oldest one if no more shingles will hold it.
+pub fn Window.add(edit self, take point: Point) {
+  proved require point.size == @dimensions
+
+  @earlier.push_back(point)
+  if @earlier.size == @shingle_size { @earlier.pop_front() }
+}
+
+// Takes an amount for each value of a shingle, and returns the total for each dimension.
+pub fn Window.by_dimension(self, amounts: [F64]) -> List<F64> {
+  proved require amounts.size == @shingle_size * @dimensions
+
+  var totals = List.filled(@dimensions, 0.0)
+  for at, amount in amounts { totals[at % @dimensions] += amount }
+  totals
+}
+
+// The earlier points and then this one, laid end to end.
+pub spec fn Window.joined(self, point: [Coordinate]) -> [Coordinate] {
+  @earlier.items().flat_map(before => before) + point
+}
