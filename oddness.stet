@@ -283,6 +283,17 @@ pub fn Detector.assess(self, record: [F64]) -> Verdict fails Problem {
   @judge(shingle)
 }
 
+// Says that the next record doesn't follow the last, as after an outage. As at the start, the next
+// `shingle_size` - 1 records have no shingle. All that has been learned is kept.
+pub fn Detector.mark_gap(edit self) {
+  claim @window.earlier.size == 0
+  claim identical(@forest, old @forest) and identical(@history, old @history)
+  claim identical(@dimensions, old @dimensions)
+  claim every settings: Settings { @is_set_to(settings) == (old self).is_set_to(settings) }
+
+  @window.clear()
+}
+
 // The verdict on a record that has no shingle.
 fn Detector.blank_verdict(self) -> Verdict {
   breakdown = @dimensions.map(field => Contribution { name: field.name, amount: 0.0 })

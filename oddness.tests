@@ -69,6 +69,20 @@ test "assessing a record changes nothing, and says what observing it will" {
   expect detector.observe([3.0, 1.0], () => 0.5) == verdict
 }
 
+test "marking a gap twice is the same as once, and does nothing with a size of 1" {
+  shingle_size = each(1, 2, 5)
+  var detector = Detector(plane, Settings { ..small, shingle_size })
+  for _ in 0..each(0, 3, 20) { _ = detector.observe([0.0, 0.0], () => 0.5) }
+  _ = detector.observe([3.0, 1.0], () => 0.5)
+
+  before = copy detector
+  detector.mark_gap()
+  expect (detector == before) == (shingle_size == 1)
+  once = copy detector
+  detector.mark_gap()
+  expect detector == once
+}
+
 test "the breakdown names each dimension, and measures it by its scale" {
   detector = at_origin(4, [Dimension { name: "bytes", scale: 1000.0 }, Dimension { name: "load" }])
   expect detector.assess([1000.0, -3.0]).breakdown

@@ -39,6 +39,8 @@ pub fn Window.add(edit self, take point: Point) {
   if @earlier.size == @shingle_size { @earlier.pop_front() }
 }
 
+pub fn Window.clear(edit self) { @earlier.clear() }
+
 // Takes an amount for each value of a shingle, and returns the total for each dimension.
 pub fn Window.by_dimension(self, amounts: [F64]) -> List<F64> {
   proved require amounts.size == @shingle_size * @dimensions

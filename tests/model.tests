@@ -7,7 +7,7 @@ type Model {
   dimensions: List<Dimension>,
   shingle_size: Int,
   plain: Detector,
-  run: List<List<F64>> = [],  // Every record that has been observed.
+  run: List<List<F64>> = [],  // Every record that has been observed since the latest gap.
 }
 
 fn Model.new(dimensions: [Dimension], settings: Settings) -> Model {
@@ -88,6 +88,10 @@ test "shingles are judged as one long record would be, whatever comes between th
       }
       3 if model.run.size >= settings.shingle_size - 1 =>
         expect detector.observe(record, () => 1.0) fails :bad_random(_)
+      4 => {
+        detector.mark_gap()
+        model.run.clear()
+      }
       else => {
         expect detector.observe(record, () => draws.float()) == assessed
         model.check(record, assessed, edit model_draws)

@@ -54,6 +54,29 @@ test "the first records take no random numbers, and don't count toward warm-up" 
   }
 }
 
+test "a gap keeps the progress of warm-up, and the records after it add none" {
+  var detector = Detector(level, small)
+  for number in 1..=14 {
+    if number == 6 { detector.mark_gap() }
+    expect observe_zero(edit detector)
+      == (if number is 1 | 2 | 6 | 7 { 0 } else { 2 }, number >= 11)
+    expect detector.is_warming_up() == (number < 10)
+  }
+}
+
+test "the two sides of a gap aren't joined, however often it's marked" {
+  var detector = of_size(2)
+  before = observe_all(edit detector, cycling(2))
+  for _ in 0..each(1, 2) { detector.mark_gap() }
+  expect detector.observe([F64.nan()], () => 0.5) fails :not_finite("level")
+  expect not detector.is_warming_up()
+
+  after = observe_all(edit detector, [1.0, 0.0, 1.0])
+  expect after[0].score == 0.0 and after[0].rank is none
+  expect after[1..].all(verdict => verdict.score.to_fixed(5) == "0.00388" and verdict.rank == 501)
+  expect flagged(before + after) == []
+}
+
 test "with a size of 12 and the defaults, record 768 is the first with a rank" {
   var detector = of_size(12)
   for number in 1..=768 { expect observe_zero(edit detector).1 == (number == 768) }
