@@ -49,6 +49,10 @@ pub data Verdict {
   // It's none during warm-up, and for a record that has no shingle.
   rank: Int?,
   is_flagged: Bool,
+
+  // The score split among the shingle's records: first this one's amount, then that of the one
+  // before, and so on.
+  by_age: List<F64> = [],
 }
 
 // Returns the names of the dimensions that are responsible for the score, largest part first. Those
@@ -279,6 +283,13 @@ pub fn Detector.assess(self, record: [F64]) -> Verdict fails Problem {
       and every d, part in result.breakdown { part.name == @dimensions[d].name }
   }
 
+  // There's an amount for each age. That they add up exactly is left to tests, since it rests on a
+  // subtraction that doesn't round, and the prover can't see that.
+  claim if succeeds { result.by_age.size == @shingle_size() }
+  claim if succeeds {
+    every amount in result.by_age { 0.0 <= amount <= result.score }
+  }
+
   shingle = @window.shingle(@to_point(record)) else return @blank_verdict()
   @judge(shingle)
 }
@@ -297,7 +308,8 @@ pub fn Detector.mark_gap(edit self) {
 // The verdict on a record that has no shingle.
 fn Detector.blank_verdict(self) -> Verdict {
   breakdown = @dimensions.map(field => Contribution { name: field.name, amount: 0.0 })
-  Verdict { score: 0.0, breakdown, rank: none, is_flagged: false }
+  by_age = List.filled(@window.shingle_size, 0.0)
+  Verdict { score: 0.0, breakdown, rank: none, is_flagged: false, by_age }
 }
 
 fn Detector.judge(self, shingle: [Coordinate]) -> Verdict {
@@ -313,8 +325,11 @@ fn Detector.judge(self, shingle: [Coordinate]) -> Verdict {
 
   proof total_is_finite(breakdown)
   score = breakdown.sum(part => part.amount)
+  var by_age = @window.by_age(amounts)
+  forest.round_parts(edit by_age, score)
+
   rank = @history.rank(score)
-  Verdict { score, breakdown, rank, is_flagged: @flags(score, rank) }
+  Verdict { score, breakdown, rank, is_flagged: @flags(score, rank), by_age }
 }
 
 fn Detector.flags(self, score: F64, rank: Int?) -> Bool {

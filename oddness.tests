@@ -154,6 +154,21 @@ test "any finite record scores from 0 to 1, which its parts add up to" (
   }
 }
 
+test "both splits of a shingle's score add up to it, for any finite records" (
+  records: List<[Coordinate; 2]>,
+  seed: u32,
+) {
+  var detector = Detector(plane, Settings { ..small, shingle_size: each(1, 3) })
+  var rng = random.new(seed)
+  for [x, y] in records {
+    verdict = detector.observe([x, y], () => rng.float())
+    expect 0.0 <= verdict.score <= 1.0
+    for amounts in [verdict.by_age, verdict.breakdown.map(part => part.amount)] {
+      expect amounts.all(amount => amount >= 0.0) and amounts.sum() == verdict.score
+    }
+  }
+}
+
 test "a record that's cut off from the whole sample scores exactly 1" {
   var detector = Detector(plane)
   _ = detector.observe([0.0, 0.0], () => 0.5)

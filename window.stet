@@ -50,6 +50,15 @@ pub fn Window.by_dimension(self, amounts: [F64]) -> List<F64> {
   totals
 }
 
+// Takes the same, and returns the total for each of the shingle's points, newest first.
+pub fn Window.by_age(self, amounts: [F64]) -> List<F64> {
+  proved require amounts.size == @shingle_size * @dimensions
+
+  var totals = List.filled(@shingle_size, 0.0)
+  for at, amount in amounts { totals[@shingle_size - 1 - at / @dimensions] += amount }
+  totals
+}
+
 // The earlier points and then this one, laid end to end.
 pub spec fn Window.joined(self, point: [Coordinate]) -> [Coordinate] {
   @earlier.items().flat_map(before => before) + point

@@ -21,7 +21,8 @@ fn Model.check(edit self, record: [F64], verdict: Verdict, edit rng: random.Rng)
   @run.push(record)
   if @run.size < @shingle_size {
     breakdown = @dimensions.map(field => Contribution { name: field.name, amount: 0.0 })
-    expect verdict == Verdict { score: 0.0, breakdown, rank: none, is_flagged: false }
+    by_age = List.filled(@shingle_size, 0.0)
+    expect verdict == Verdict { score: 0.0, breakdown, rank: none, is_flagged: false, by_age }
     return
   }
 
@@ -38,6 +39,9 @@ fn Model.check(edit self, record: [F64], verdict: Verdict, edit rng: random.Rng)
       expected.breakdown.filter(part => part.name == field.name).sum(part => part.amount)
     }),
   )
+
+  oldest_first = expected.breakdown.chunks(record.size).map(parts => parts.sum(part => part.amount))
+  expect_split(verdict.score, verdict.by_age, oldest_first.reversed())
 }
 
 // Expects amounts that add up exactly to the score, and only differ from the model's by rounding.

@@ -82,12 +82,30 @@ test "with a size of 12 and the defaults, record 768 is the first with a rank" {
   for number in 1..=768 { expect observe_zero(edit detector).1 == (number == 768) }
 }
 
-test "a blip is flagged for as long as it's in the shingle" {
+test "a blip is flagged for as long as it's in the shingle, and is blamed as it ages" {
   var detector = of_size(3)
   verdicts = observe_all(edit detector, zeros(1000) + [1.0] + zeros(10))
   expect flagged(verdicts) == [1001, 1002, 1003]
   expect verdicts[1000..1003].map(verdict => verdict.score.to_fixed(3))
     == ["1.000", "0.998", "0.996"]
+  for age, verdict in verdicts[1000..1003] {
+    expect verdict.by_age == List.filled_by(3, i => if i == age { verdict.score } else { 0.0 })
+  }
+}
+
+test "a score is split by dimension across the shingle, and by age across the dimensions" {
+  dimensions = [Dimension { name: "a" }, Dimension { name: "b", scale: 10.0 }]
+  var detector = Detector(dimensions, Settings { shingle_size: 2 }), rng = random.new(1)
+  for _ in 0..1000 { _ = detector.observe([0.0, 0.0], () => rng.float()) }
+  detector.mark_gap()
+
+  first = detector.observe([5.0, 20.0], () => rng.float())
+  expect first.score == 0.0 and first.culprits() == [] and not first.is_flagged
+
+  second = detector.observe([1.0, 20.0], () => rng.float())
+  expect second.score.to_fixed(9) == "1.000000000" and second.culprits() == ["a", "b"]
+  expect second.breakdown.map(part => part.amount.to_fixed(3)) == ["0.600", "0.400"]
+  expect second.by_age.map(amount => amount.to_fixed(3)) == ["0.300", "0.700"]
 }
 
 test "a wave that drops to its midline is caught in at least 25 of 30 trials" {
