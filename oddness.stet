@@ -53,6 +53,10 @@ pub data Verdict {
   // The score split among the shingle's records: first this one's amount, then that of the one
   // before, and so on.
   by_age: List<F64> = [],
+
+  // Whether it's a flag that's news. One isn't if its shingle shares a record with that of the
+  // latest alarm, and its score is at most twice as high.
+  is_alarm: Bool = false,
 }
 
 // Returns the names of the dimensions that are responsible for the score, largest part first. Those
@@ -109,6 +113,9 @@ Problem is Shown {
   }
 }
 
+// `age` is how many records have been observed since the alarm's own.
+data Alarm { score: F64, age: Size }
+
 pub type Detector {
   dimensions: List<Dimension>,
   window: Window,
@@ -116,11 +123,13 @@ pub type Detector {
   history: History,
   flag_top: Positive,
   always_flag: Threshold?,
+  alarm: Alarm?,  // The latest, for as long as the next shingle shares a record with its own.
 }
   claim @flag_top <= @history.capacity
   claim @dimensions.size == @window.dimensions
   claim @forest.dimensions == @window.shingle_size * @window.dimensions
   claim @history.scores.size == 0 or @forest.is_full()
+  claim if @alarm is some(alarm) { alarm.age < @window.shingle_size - 1 and @has_shingle() }
 
 pub fn Detector.new(dimensions: [Dimension], settings: Settings = Settings {}) -> Detector {
   require not dimensions.is_empty()
@@ -128,7 +137,7 @@ pub fn Detector.new(dimensions: [Dimension], settings: Settings = Settings {}) -
 
   claim result.warm_up_left() == settings.sample_size + settings.history_size
   claim result.forest.sample.size == 0 and identical(result.dimensions, dimensions)
-  claim result.window.earlier.size == 0
+  claim result.window.earlier.size == 0 and result.alarm is none
   claim result.is_set_to(settings)
 
   Detector {
@@ -138,6 +147,7 @@ pub fn Detector.new(dimensions: [Dimension], settings: Settings = Settings {}) -
     history: History(settings.history_size),
     flag_top: settings.flag_top,
     always_flag: settings.always_flag,
+    alarm: none,
   }
 }
 
@@ -208,7 +218,20 @@ pub fn Detector.observe(edit self, record: [F64], random: fn() -> F64) -> Verdic
   if @forest.is_full() { @history.add(verdict.score) }
   @forest.learn(shingle, draws)
   @window.add(point)
+  @alarm = @alarm_after(verdict)
   verdict
+}
+
+// Returns the alarm that the next flag is compared with, once this verdict has been observed.
+fn Detector.alarm_after(self, verdict: Verdict) -> Alarm? {
+  newest = if verdict.is_alarm {
+    Alarm { score: verdict.score, age: 0 }
+  } else {
+    earlier = try @alarm
+    Alarm { ..earlier, age: earlier.age + 1 }
+  }
+
+  if newest.age < @window.shingle_size - 1 { newest } else { none }
 }
 
 // Returns what `observe` would, without learning the record. It needs no random numbers, since the
@@ -268,6 +291,14 @@ pub fn Detector.assess(self, record: [F64]) -> Verdict fails Problem {
     result.is_flagged or @always_flag is none
   }
 
+  // Every flag is an alarm, unless it overlaps the latest one and scores at most twice as much.
+  claim if succeeds {
+    result.is_alarm
+      == (result.is_flagged and not (@alarm is some(alarm) and result.score <= 2.0 * alarm.score))
+  }
+
+  claim if succeeds and @shingle_size() == 1 { result.is_alarm == result.is_flagged }
+
   // The score and its parts are finite, and aren't negative. The parts add up to the score.
   claim if succeeds { result.score.is_finite() and result.score >= 0.0 }
   claim if succeeds {
@@ -297,19 +328,20 @@ pub fn Detector.assess(self, record: [F64]) -> Verdict fails Problem {
 // Says that the next record doesn't follow the last, as after an outage. As at the start, the next
 // `shingle_size` - 1 records have no shingle. All that has been learned is kept.
 pub fn Detector.mark_gap(edit self) {
-  claim @window.earlier.size == 0
+  claim @window.earlier.size == 0 and @alarm is none
   claim identical(@forest, old @forest) and identical(@history, old @history)
   claim identical(@dimensions, old @dimensions)
   claim every settings: Settings { @is_set_to(settings) == (old self).is_set_to(settings) }
 
   @window.clear()
+  @alarm = none
 }
 
 // The verdict on a record that has no shingle.
 fn Detector.blank_verdict(self) -> Verdict {
   breakdown = @dimensions.map(field => Contribution { name: field.name, amount: 0.0 })
   by_age = List.filled(@window.shingle_size, 0.0)
-  Verdict { score: 0.0, breakdown, rank: none, is_flagged: false, by_age }
+  Verdict { score: 0.0, breakdown, rank: none, is_flagged: false, by_age, is_alarm: false }
 }
 
 fn Detector.judge(self, shingle: [Coordinate]) -> Verdict {
@@ -329,7 +361,9 @@ fn Detector.judge(self, shingle: [Coordinate]) -> Verdict {
   forest.round_parts(edit by_age, score)
 
   rank = @history.rank(score)
-  Verdict { score, breakdown, rank, is_flagged: @flags(score, rank), by_age }
+  is_flagged = @flags(score, rank)
+  is_repeat = @alarm is some(alarm) and score <= 2.0 * alarm.score
+  Verdict { score, breakdown, rank, is_flagged, by_age, is_alarm: is_flagged and not is_repeat }
 }
 
 fn Detector.flags(self, score: F64, rank: Int?) -> Bool {

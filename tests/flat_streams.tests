@@ -115,7 +115,8 @@ test "always_flag adds the flags that reach it, and changes nothing else" (
   expected = observe_all(edit off, values).map(verdict => {
     lowest = max(always_flag, 1.0 / F64(settings.sample_size))
     is_added = verdict.rank is not none and verdict.score >= lowest
-    Verdict { ..verdict, is_flagged: verdict.is_flagged or is_added }
+    is_flagged = verdict.is_flagged or is_added
+    Verdict { ..verdict, is_flagged, is_alarm: is_flagged }
   })
 
   expect observe_all(edit on, values) == expected

@@ -17,9 +17,17 @@ pub fn observe_all(edit detector: Detector, values: [F64]) -> List<Verdict> {
 
 // Returns the numbers of the flagged records, counting from 1.
 pub fn flagged(verdicts: [Verdict]) -> List<Int> {
+  numbers_where(verdicts, verdict => verdict.is_flagged)
+}
+
+pub fn alarms(verdicts: [Verdict]) -> List<Int> {
+  numbers_where(verdicts, verdict => verdict.is_alarm)
+}
+
+fn numbers_where(verdicts: [Verdict], is_wanted: fn(Verdict) -> Bool) -> List<Int> {
   var numbers = List<Int>()
   for at, verdict in verdicts {
-    if verdict.is_flagged { numbers.push(at + 1) }
+    if is_wanted(verdict) { numbers.push(at + 1) }
   }
 
   numbers

@@ -3,11 +3,16 @@
 import oddness { Contribution, Detector, Dimension, Settings, Verdict }
 import random
 
+// The numbers of the records in an alarm's shingle, and its score.
+data ModelAlarm { arrivals: List<Int>, score: F64 }
+
 type Model {
   dimensions: List<Dimension>,
   shingle_size: Int,
   plain: Detector,
   run: List<List<F64>> = [],  // Every record that has been observed since the latest gap.
+  observed: Int = 0,
+  alarms: List<ModelAlarm> = [],
 }
 
 fn Model.new(dimensions: [Dimension], settings: Settings) -> Model {
@@ -19,10 +24,12 @@ fn Model.new(dimensions: [Dimension], settings: Settings) -> Model {
 // Observes a record, and expects the verdict that the real detector gave for it.
 fn Model.check(edit self, record: [F64], verdict: Verdict, edit rng: random.Rng) {
   @run.push(record)
+  @observed += 1
   if @run.size < @shingle_size {
     breakdown = @dimensions.map(field => Contribution { name: field.name, amount: 0.0 })
     by_age = List.filled(@shingle_size, 0.0)
-    expect verdict == Verdict { score: 0.0, breakdown, rank: none, is_flagged: false, by_age }
+    expect verdict
+      == Verdict { score: 0.0, breakdown, rank: none, is_flagged: false, by_age, is_alarm: false }
     return
   }
 
@@ -42,6 +49,13 @@ fn Model.check(edit self, record: [F64], verdict: Verdict, edit rng: random.Rng)
 
   oldest_first = expected.breakdown.chunks(record.size).map(parts => parts.sum(part => part.amount))
   expect_split(verdict.score, verdict.by_age, oldest_first.reversed())
+
+  arrivals = List.filled_by(@shingle_size, age => @observed - age)
+  is_old_news = @alarms.last() is some(latest)
+    and arrivals.any(number => latest.arrivals.has(number))
+    and verdict.score <= 2.0 * latest.score
+  expect verdict.is_alarm == (verdict.is_flagged and not is_old_news)
+  if verdict.is_alarm { @alarms.push(ModelAlarm { arrivals, score: verdict.score }) }
 }
 
 // Expects amounts that add up exactly to the score, and only differ from the model's by rounding.

@@ -3,7 +3,7 @@
 import math { tau }
 import oddness { Detector, Dimension, Settings }
 import random
-import ./helpers { flagged, observe_all, zeros }
+import ./helpers { alarms, flagged, observe_all, zeros }
 
 const level = [Dimension { name: "level" }]
 
@@ -16,7 +16,7 @@ test "a repeat in an alternating stream is flagged with a size of 2, and missed 
   var paired = of_size(2), single = of_size(1)
   verdicts = observe_all(edit paired, cycling(2) + [1.0])
   expect verdicts[1000].score == 0.5 and verdicts[1000].rank == 1
-  expect flagged(verdicts) == [1001]
+  expect flagged(verdicts) == [1001] and alarms(verdicts) == [1001]
 
   unpaired = observe_all(edit single, cycling(2) + [1.0])
   expect unpaired[1000].score.to_fixed(5) == "0.00388" and flagged(unpaired) == []
@@ -85,7 +85,7 @@ test "with a size of 12 and the defaults, record 768 is the first with a rank" {
 test "a blip is flagged for as long as it's in the shingle, and is blamed as it ages" {
   var detector = of_size(3)
   verdicts = observe_all(edit detector, zeros(1000) + [1.0] + zeros(10))
-  expect flagged(verdicts) == [1001, 1002, 1003]
+  expect flagged(verdicts) == [1001, 1002, 1003] and alarms(verdicts) == [1001]
   expect verdicts[1000..1003].map(verdict => verdict.score.to_fixed(3))
     == ["1.000", "0.998", "0.996"]
   for age, verdict in verdicts[1000..1003] {
@@ -103,9 +103,47 @@ test "a score is split by dimension across the shingle, and by age across the di
   expect first.score == 0.0 and first.culprits() == [] and not first.is_flagged
 
   second = detector.observe([1.0, 20.0], () => rng.float())
+  expect second.is_alarm
   expect second.score.to_fixed(9) == "1.000000000" and second.culprits() == ["a", "b"]
   expect second.breakdown.map(part => part.amount.to_fixed(3)) == ["0.600", "0.400"]
   expect second.by_age.map(amount => amount.to_fixed(3)) == ["0.300", "0.700"]
+}
+
+test "a second fault raises its own alarm once the shingle has passed the first alarm's" {
+  var detector = of_size(3)
+  verdicts = observe_all(edit detector, zeros(1000) + [1.0, 0.0, 1000.0] + zeros(10))
+  expect flagged(verdicts) == [1001, 1002, 1003, 1004, 1005]
+  expect alarms(verdicts) == [1001, 1004]
+}
+
+test "an alarm from before a gap holds back none after it" {
+  var detector = of_size(3)
+  before = observe_all(edit detector, zeros(1000) + [1.0])
+  detector.mark_gap()
+  verdicts = before + observe_all(edit detector, [1000.0] + zeros(4))
+  expect flagged(verdicts) == [1001, 1004] and alarms(verdicts) == [1001, 1004]
+}
+
+test "a flag that scores more than twice the latest alarm is another" {
+  var detector = of_size(2)
+  verdicts = observe_all(edit detector, cycling(4) + [3.0, 1000.0, 0.0])
+  expect flagged(verdicts) == [1001, 1002, 1003] and alarms(verdicts) == [1001, 1002]
+  expect verdicts[1000].score.to_fixed(1) == "0.3"
+  expect verdicts[1001..].map(verdict => verdict.score.to_fixed(3)) == ["0.997", "0.996"]
+}
+
+test "a flag that scores just under twice the latest alarm isn't another" {
+  var detector = of_size(2)
+  verdicts = observe_all(edit detector, cycling(2) + [1.0, 1000.0])
+  expect verdicts[1000].score == 0.5 and verdicts[1001].score.to_fixed(3) == "0.999"
+  expect flagged(verdicts) == [1001, 1002] and alarms(verdicts) == [1001]
+}
+
+test "nor is one that scores exactly twice as much" {
+  var detector = of_size(2)
+  verdicts = observe_all(edit detector, cycling(2) + [1.0, 1e300])
+  expect verdicts[1000].score == 0.5 and verdicts[1001].score == 1.0
+  expect flagged(verdicts) == [1001, 1002] and alarms(verdicts) == [1001]
 }
 
 test "a wave that drops to its midline is caught in at least 25 of 30 trials" {
