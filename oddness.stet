@@ -203,6 +203,22 @@ pub fn Detector.observe(edit self, record: [F64], random: fn() -> F64) -> Verdic
   claim identical(@dimensions, old @dimensions)
   claim every settings: Settings { @is_set_to(settings) == (old self).is_set_to(settings) }
 
+  // The latest alarm is remembered until the next shingle would share no record with its own.
+  claim if succeeds and result.is_alarm {
+    identical(
+      @alarm,
+      if @shingle_size() > 1 { Alarm { score: result.score, age: 0 } } else { none },
+    )
+  }
+
+  claim if succeeds and not result.is_alarm {
+    if old @alarm is some(earlier) and earlier.age + 2 < @shingle_size() {
+      @alarm is some(kept) and identical(kept.score, earlier.score) and kept.age == earlier.age + 1
+    } else {
+      @alarm is none
+    }
+  }
+
   // All that can be refused comes before the first edit.
   point = @to_point(record)
   shingle = @window.shingle(point) else {
@@ -339,16 +355,27 @@ pub fn Detector.mark_gap(edit self) {
 
 // The verdict on a record that has no shingle.
 fn Detector.blank_verdict(self) -> Verdict {
+  claim @is_well_split(result)
+  claim result.score == 0.0
+    and result.rank is none
+    and not result.is_flagged
+    and not result.is_alarm
+
   breakdown = @dimensions.map(field => Contribution { name: field.name, amount: 0.0 })
+  proof total_is_zero(breakdown)
+  score = breakdown.sum(part => part.amount)
   by_age = List.filled(@window.shingle_size, 0.0)
-  Verdict { score: 0.0, breakdown, rank: none, is_flagged: false, by_age, is_alarm: false }
+  Verdict { score, breakdown, rank: none, is_flagged: false, by_age, is_alarm: false }
 }
 
 fn Detector.judge(self, shingle: [Coordinate]) -> Verdict {
   proved require shingle.size == @forest.dimensions
 
+  claim @is_well_split(result)
+
   // Regrouping the amounts changes how their sum rounds, so the totals are fitted to it again.
   amounts = @forest.displacement(shingle)
+  proof whole_is_an_amount(amounts)
   var by_dimension = @window.by_dimension(amounts)
   forest.round_parts(edit by_dimension, amounts.sum())
   breakdown = List.filled_by(by_dimension.size, d => {
@@ -403,6 +430,13 @@ internal spec fn Detector.shingle_size(self) -> Int { @window.shingle_size }
 // Whether the next record will have a shingle.
 pub spec fn Detector.has_shingle(self) -> Bool { @window.earlier.size == @shingle_size() - 1 }
 
+// Whether the next flag will be compared with an alarm of this score, from this many records ago.
+internal spec fn Detector.remembers(self, score: F64, age: Int) -> Bool {
+  @alarm is some(alarm) and identical(alarm.score, score) and alarm.age == age
+}
+
+internal spec fn Detector.has_alarm(self) -> Bool { @alarm is not none }
+
 // How many records the next one follows, of those that its shingle needs.
 internal spec fn Detector.run_length(self) -> Int { @window.earlier.size }
 
@@ -425,6 +459,18 @@ spec fn Detector.is_set_to(self, settings: Settings) -> Bool {
     and @shingle_size() == settings.shingle_size
 }
 
+spec fn Detector.is_well_split(self, verdict: Verdict) -> Bool {
+  verdict.score.is_finite()
+    and verdict.score >= 0.0
+    and identical(verdict.score, verdict.breakdown.sum(part => part.amount))
+    and verdict.breakdown.size == @dimensions.size
+    and verdict.by_age.size == @shingle_size()
+    and every d, part in verdict.breakdown {
+      part.name == @dimensions[d].name and 0.0 <= part.amount <= verdict.score
+    }
+    and every amount in verdict.by_age { 0.0 <= amount <= verdict.score }
+}
+
 spec fn Detector.reaches_always_flag(self, score: F64) -> Bool {
   @always_flag is some(threshold) and score >= threshold
 }
@@ -440,4 +486,20 @@ proof fn total_is_finite(parts: [Contribution]) {
   claim 0.0 <= total <= 1e55 and every part in parts { part.amount <= total }
 
   if parts.size > 0 { total_is_finite(parts[..parts.size - 1]) }
+}
+
+proof fn total_is_zero(parts: [Contribution]) {
+  require every part in parts { part.amount == 0.0 }
+
+  claim parts.sum(part => part.amount) == 0.0
+
+  if parts.size > 0 { total_is_zero(parts[..parts.size - 1]) }
+}
+
+proof fn whole_is_an_amount(shares: [F64]) {
+  require every share in shares { 0.0 <= share <= 1.0 }
+
+  claim tree.is_amount(shares.sum())
+
+  if shares.size > 0 { whole_is_an_amount(shares[..shares.size - 1]) }
 }

@@ -5,7 +5,7 @@
 must not panic
 must terminate
 
-import ./oddness { Detector, Dimension, Settings }
+import ./oddness { Detector, Dimension, Settings, Verdict }
 
 // Whatever a new detector is given, it flags none of its first `sample_size` + `history_size`
 // shingles. This returns the position of the first record that's flagged.
@@ -52,12 +52,68 @@ pub proof fn odder_ranks_no_worse(detector: Detector, odder: [F64], other: [F64]
 pub fn observe_with(edit detector: Detector, record: [F64], edit numbers: Deque<F64>) {
   proved require numbers.size >= detector.tree_count()
 
-  spec needed = if (old detector).has_shingle() { (old detector).tree_count() } else { 0 }
+  spec trees = (old detector).tree_count()
+  spec has_shingle = (old detector).has_shingle()
   spec is_good = (old detector).accepts(record)
   spec offered = old numbers.items()
-  claim succeeds == (is_good and every i in 0..needed { 0.0 <= offered[i] < 1.0 })
-  claim if succeeds { numbers.size == offered.size - needed }
+  claim if has_shingle {
+    succeeds == (is_good and every i in 0..trees { 0.0 <= offered[i] < 1.0 })
+  }
+
+  claim if has_shingle and succeeds { numbers.size == offered.size - trees }
+  claim if not has_shingle { succeeds == is_good and numbers.size == offered.size }
   claim if not is_good { numbers.size == offered.size }
 
   _ = detector.observe(record, () => numbers.pop_front() else F64.nan())
+}
+
+pub type Event = arrival(List<F64>) | gap
+
+// No flag goes unreported. Whatever gaps and refusals a stream has, each flagged record is an
+// alarm, or has one in its shingle that scored at least half as much. This returns the verdicts of
+// the records that weren't refused.
+pub fn observe_stream(
+  dimensions: [Dimension],
+  settings: Settings,
+  events: [Event],
+  edit numbers: Deque<F64>,
+) -> List<Verdict> {
+  require not dimensions.is_empty(), settings.shingle_size <= Size.largest() / dimensions.size
+
+  claim every at in 0..result.size { is_reported(result, at, settings.shingle_size) }
+
+  var detector = Detector(dimensions, settings), verdicts = List<Verdict>()
+  spec var latest = 0
+  for event in events {
+    invariant detector.shingle_size() == settings.shingle_size
+    invariant every at in 0..verdicts.size { is_reported(verdicts, at, settings.shingle_size) }
+    invariant if detector.has_alarm() {
+      0 <= latest < verdicts.size
+        and verdicts[latest].is_alarm
+        and detector.remembers(verdicts[latest].score, verdicts.size - 1 - latest)
+    }
+
+    match event {
+      :gap => detector.mark_gap()
+      :arrival(record) => {
+        verdict = detector.observe(record, () => numbers.pop_front() else F64.nan()) catch _ {
+          continue
+        }
+
+        spec latest = if verdict.is_alarm { verdicts.size } else { latest }
+        verdicts.push(verdict)
+      }
+    }
+  }
+
+  verdicts
+}
+
+spec fn is_reported(verdicts: [Verdict], at: Int, shingle_size: Int) -> Bool {
+  if not 0 <= at < verdicts.size { return false }
+  not verdicts[at].is_flagged or verdicts[at].is_alarm or any earlier in 0..at {
+    at - earlier < shingle_size
+      and verdicts[earlier].is_alarm
+      and verdicts[at].score <= 2.0 * verdicts[earlier].score
+  }
 }

@@ -26,7 +26,13 @@ pub fn Window.shingle(self, point: [Coordinate]) -> Point? {
 
   if @earlier.size < @shingle_size - 1 { return none }
   var shingle = List<Coordinate>()
-  for before in @earlier { shingle.extend(before) }
+  for at, before in @earlier {
+    invariant identical(shingle, @earlier.items()[..at].flat_map(held => held))
+    invariant shingle.size == at * @dimensions
+
+    shingle.extend(before)
+  }
+
   shingle.extend(point)
   shingle
 }
@@ -44,6 +50,9 @@ pub fn Window.clear(edit self) { @earlier.clear() }
 // Takes an amount for each value of a shingle, and returns the total for each dimension.
 pub fn Window.by_dimension(self, amounts: [F64]) -> List<F64> {
   proved require amounts.size == @shingle_size * @dimensions
+  proved require every amount in amounts { amount >= 0.0 }
+
+  claim result.size == @dimensions and every total in result { total >= 0.0 }
 
   var totals = List.filled(@dimensions, 0.0)
   for at, amount in amounts { totals[at % @dimensions] += amount }
@@ -53,6 +62,9 @@ pub fn Window.by_dimension(self, amounts: [F64]) -> List<F64> {
 // Takes the same, and returns the total for each of the shingle's points, newest first.
 pub fn Window.by_age(self, amounts: [F64]) -> List<F64> {
   proved require amounts.size == @shingle_size * @dimensions
+  proved require every amount in amounts { amount >= 0.0 }
+
+  claim result.size == @shingle_size and every total in result { total >= 0.0 }
 
   var totals = List.filled(@shingle_size, 0.0)
   for at, amount in amounts { totals[@shingle_size - 1 - at / @dimensions] += amount }
@@ -61,5 +73,5 @@ pub fn Window.by_age(self, amounts: [F64]) -> List<F64> {
 
 // The earlier points and then this one, laid end to end.
 pub spec fn Window.joined(self, point: [Coordinate]) -> [Coordinate] {
-  @earlier.items().flat_map(before => before) + point
+  @earlier.items().flat_map(held => held) + point
 }

@@ -29,7 +29,7 @@ pub fn Forest.is_full(self) -> Bool { @sample.size == @capacity }
 pub fn Forest.displacement(self, point: [Coordinate]) -> List<F64> {
   require point.size == @dimensions
 
-  claim result.size == @dimensions and every amount in result { tree.is_amount(amount) }
+  claim result.size == @dimensions and every amount in result { 0.0 <= amount <= 1.0 }
 
   var by_dimension = List.filled(@dimensions, 0.0)
   if @sample.is_empty() { return by_dimension }
@@ -68,7 +68,8 @@ pub fn round_parts(edit parts: [F64], whole: F64) {
 
 // Adds a point, and forgets the oldest one if the sample was full. Each tree uses one draw.
 pub fn Forest.learn(edit self, take point: Point, draws: [Draw]) {
-  require point.size == @dimensions, draws.size == @tree_count
+  require draws.size == @tree_count
+  proved require point.size == @dimensions
 
   spec before = old @sample.items()
   claim identical(
