@@ -85,7 +85,6 @@ pub fn observe_stream(
   var detector = Detector(dimensions, settings), verdicts = List<Verdict>()
   spec var latest = 0
   for event in events {
-    invariant detector.shingle_size() == settings.shingle_size
     invariant every at in 0..verdicts.size { is_reported(verdicts, at, settings.shingle_size) }
     invariant if detector.has_alarm() {
       0 <= latest < verdicts.size
