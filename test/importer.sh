@@ -1,6 +1,6 @@
 #!/bin/sh
-# Releases the README's example as a program of its own, and runs it. A release repeats some of this
-# package's proofs without proofs/found/, so it can fail even though `stet prove` passes here.
+# Releases each example in the README as a program of its own, and runs it. A release repeats some
+# of this package's proofs without proofs/found/, so it can fail even if `stet prove` passes here.
 set -eu
 
 package=$PWD
@@ -11,9 +11,19 @@ stet new "$work/user" tool empty
 cd "$work/user"
 stet add "$package" local/oddness
 rm -f src/main.tests
-awk '/^```/ { is_code = ($0 == "```stet"); next } is_code' "$package/README.md" > src/main.stet
-stet release
 
-printed=$(out/main)
-echo "$printed"
-[ "$printed" = "odd: cpu and requests" ]
+# Takes an example's number, and what it should print.
+check_example() {
+  awk -v wanted="$1" '
+    /^```/ { is_code = ($0 == "```stet" && ++seen == wanted); next }
+    is_code
+  ' "$package/README.md" > src/main.stet
+  stet release
+
+  printed=$(out/main)
+  echo "$printed"
+  [ "$printed" = "$2" ]
+}
+
+check_example 1 "odd: cpu and requests"
+check_example 2 "alarm at reading 4"
