@@ -15,7 +15,8 @@ None.
 6. A score is from 0 to 1. Its breakdown by dimension adds up to it exactly, and so does its split
    by age, and neither has a negative part. How it's split never changes it, even in the last digit,
    since that would break ties.
-7. A call that's refused changes nothing.
+7. A call that's refused changes nothing. So a list that's refused has none of its records observed,
+   not even those before the bad one.
 8. A verdict has a rank exactly when warm-up is over and its record has a shingle. It's flagged
    exactly when it has a rank, its score is at least 1 / `sample_size`, and either its rank is
    `flag_top` or better or its score reaches `always_flag`. A score below 1 / `sample_size` is never
@@ -33,6 +34,12 @@ None.
     observed and its score is at most twice that alarm's. No other verdict is one. So every flagged
     record is an alarm, or shares a record of its shingle with an alarm that scored at least half as
     much.
+15. However a stream of good records is split into lists, its verdicts are exactly those of
+    observing it one record at a time with the same random numbers, and so are all later verdicts.
+    A list takes its random numbers in the records' order, and an empty one does nothing.
+16. A list is refused at the first record that can't be observed, whether for its size, a value or
+    one of its random numbers. The failure has that record's position, counting from 0, and the
+    problem that observing it alone would give.
 
 ## Other rules
 - Scores from before the sample is full aren't kept for ranking, since they run high. Every
@@ -42,6 +49,8 @@ None.
   differ in their last digits, and those culprits can come in any order.
 - A shingle that's scored against an empty sample scores 0.
 - A record with several values that aren't finite is refused in the name of the first.
+- A list that's refused has taken the random numbers that observing its records one at a time would
+  have, up to the refusal, and no more.
 - Dimensions can share a name, and then the culprits can list it twice.
 - Shingles are duplicates if they're equal after scaling, and 0 equals -0.
 - Random numbers that are in range but not uniform, such as a constant, aren't refused. They give
