@@ -113,6 +113,17 @@ Problem is Shown {
   }
 }
 
+// Why a list was refused: the position of the first record that can't be observed, counting from 0,
+// and what's wrong with it. None of the list has been observed.
+pub data ListProblem { position: Int, problem: Problem }
+
+ListProblem is Shown {
+  fn text(self) -> Text { "at position {@position} of the list, {@problem}" }
+}
+
+// A record that has been checked and scaled, with a draw for each tree if it will have a shingle.
+data Arrival { point: Point, draws: List<Draw> }
+
 // `age` is how many records have been observed since the alarm's own.
 data Alarm { score: F64, age: Size }
 
@@ -219,14 +230,47 @@ pub fn Detector.observe(edit self, record: [F64], random: fn() -> F64) -> Verdic
     }
   }
 
-  // All that can be refused comes before the first edit.
+  @admit(@check(record, 0, random))
+}
+
+// Observes the records in turn, oldest first, and returns a verdict for each. If one can't be
+// observed, none of them is.
+pub fn Detector.observe_list(edit self, records: [List<F64>], random: fn() -> F64) -> List<Verdict>
+    fails ListProblem {
+  // They're all checked before the first edit. Keeping a copy of the detector to go back to would
+  // make a short list slow.
+  var arrivals = List<Arrival>()
+  for position, record in records {
+    arrival = @check(record, position, random) catch problem {
+      fail ListProblem { position, problem }
+    }
+
+    arrivals.push(arrival)
+  }
+
+  var verdicts = List<Verdict>()
+  for arrival in take arrivals { verdicts.push(@admit(arrival)) }
+  verdicts
+}
+
+// Does all of observing that can be refused, for a record that has `ahead` others still to be
+// admitted before it.
+fn Detector.check(self, record: [F64], ahead: Size, random: fn() -> F64) -> Arrival {
   point = @to_point(record)
+  count = if ahead >= @window.missing() { @forest.tree_count } else { 0 }
+  Arrival { point, draws: List.filled_by(count, _ => to_draw(random())) }
+}
+
+// Does the rest of observing, which can't fail.
+fn Detector.admit(edit self, take arrival: Arrival) -> Verdict {
+  proved require arrival.point.size == @dimensions.size
+  proved require if @has_shingle() { arrival.draws.size == @tree_count() }
+
+  Arrival { point, draws } = take arrival
   shingle = @window.shingle(point) else {
     @window.add(point)
     return @blank_verdict()
   }
-
-  draws = List.filled_by(@forest.tree_count, _ => to_draw(random()))
 
   verdict = @judge(shingle)
 

@@ -141,6 +141,37 @@ expect "{Problem.not_finite("cpu")}" == "cpu, divided by its scale, isn't a fini
 expect "{Problem.bad_random(1.5)}"
   == "a random number has to be at least 0 and less than 1, but was 1.5"
 
+expect "{ListProblem { position: 7, problem: :wrong_size(1, 2) }}"
+  == "at position 7 of the list, the record has 1 value, but needs 2"
+
+test "a list that's refused changes nothing, even if its first records are good" {
+  var detector = Detector(plane, Settings { ..small, shingle_size: each(1, 3) })
+  for _ in 0..each(0, 1, 20) { _ = detector.observe([0.0, 0.0], () => 0.5) }
+  before = copy detector
+  good: List<List<F64>> = [[1.0, 2.0], [3.0, 4.0], [5.0, 6.0], [7.0, 8.0]]
+
+  expect detector.observe_list(good + [[1.0]], () => 0.5) fails ListProblem {
+    position: 4,
+    problem: :wrong_size(1, 2),
+  }
+
+  expect detector == before
+
+  expect detector.observe_list(good + [[1.0, F64.nan()]] + good, () => 0.5) fails ListProblem {
+    position: 4,
+    problem: :not_finite("y"),
+  }
+
+  expect detector == before
+
+  var numbers: List<F64> = [1.0, 0.5, 0.5, 0.5, 0.5, 0.5]
+  expect detector.observe_list(
+    good,
+    () => numbers.pop() else panic("none after a bad one"),
+  ) fails ListProblem { problem: :bad_random(_), .. }
+  expect detector == before
+}
+
 test "any finite record scores from 0 to 1, which its parts add up to" (
   records: List<[Coordinate; 2]>,
   seed: u32,

@@ -15,6 +15,9 @@ pub fn Window.new(dimensions: Positive, shingle_size: Positive) -> Window {
   Window { dimensions, shingle_size, earlier: Deque() }
 }
 
+// Returns how many points have to be added before the next one has a shingle.
+pub fn Window.missing(self) -> Int { @shingle_size - 1 - @earlier.size }
+
 // Returns the shingle that ends with this point, or none if too few have come before it.
 pub fn Window.shingle(self, point: [Coordinate]) -> Point? {
   proved require point.size == @dimensions
@@ -24,7 +27,7 @@ pub fn Window.shingle(self, point: [Coordinate]) -> Point? {
     identical(shingle, @joined(point)) and shingle.size == @shingle_size * @dimensions
   }
 
-  if @earlier.size < @shingle_size - 1 { return none }
+  if @missing() > 0 { return none }
   var shingle = List<Coordinate>()
   for at, before in @earlier {
     invariant identical(shingle, @earlier.items()[..at].flat_map(held => held))

@@ -1,9 +1,16 @@
 // Helpers for streams that have one dimension.
 
-import oddness { Detector, Verdict }
+import oddness { Detector, Dimension, Settings, Verdict }
 import random
 
+pub const level = [Dimension { name: "level" }]
+
+pub fn of_size(shingle_size: Int) -> Detector { Detector(level, Settings { shingle_size }) }
+
 pub fn zeros(count: Int) -> List<F64> { List.filled(count, 0.0) }
+
+// Returns 1,000 records that count up from 0, and start again at `period`.
+pub fn cycling(period: Int) -> List<F64> { List.filled_by(1000, at => F64(at % period)) }
 
 // Returns each value's verdict, having checked that `assess` gives the same one.
 pub fn observe_all(edit detector: Detector, values: [F64]) -> List<Verdict> {

@@ -3,14 +3,7 @@
 import math { tau }
 import oddness { Detector, Dimension, Settings }
 import random
-import ./helpers { alarms, flagged, observe_all, zeros }
-
-const level = [Dimension { name: "level" }]
-
-fn of_size(shingle_size: Int) -> Detector { Detector(level, Settings { shingle_size }) }
-
-// Returns 1,000 records that count up from 0, and start again at `period`.
-fn cycling(period: Int) -> List<F64> { List.filled_by(1000, at => F64(at % period)) }
+import ./helpers { alarms, cycling, flagged, level, observe_all, of_size, zeros }
 
 test "a repeat in an alternating stream is flagged with a size of 2, and missed with 1" {
   var paired = of_size(2), single = of_size(1)
