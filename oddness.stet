@@ -237,10 +237,31 @@ pub fn Detector.observe(edit self, record: [F64], random: fn() -> F64) -> Verdic
 // observed, none of them is.
 pub fn Detector.observe_list(edit self, records: [List<F64>], random: fn() -> F64) -> List<Verdict>
     fails ListProblem {
+  claim if succeeds {
+    result.size == records.size and every record in records { (old self).accepts(record) }
+  }
+
+  claim if fails or records.is_empty() { identical(self, old self) }
+
+  // A refusal names the first record that can't be observed, and says what's wrong with it.
+  claim if fails ListProblem { position, problem } {
+    0 <= position < records.size
+      and every i in 0..position { @accepts(records[i]) }
+      and if @accepts(records[position]) {
+        problem is :bad_random(number) and not 0.0 <= number < 1.0
+      } else {
+        @assess(records[position]) fails alone and identical(problem, alone)
+      }
+  }
+
   // They're all checked before the first edit. Keeping a copy of the detector to go back to would
   // make a short list slow.
   var arrivals = List<Arrival>()
   for position, record in records {
+    invariant arrivals.size == position
+    invariant every i in 0..position { @accepts(records[i]) }
+    invariant every i, held in arrivals { @fits(held, i) }
+
     arrival = @check(record, position, random) catch problem {
       fail ListProblem { position, problem }
     }
@@ -249,7 +270,15 @@ pub fn Detector.observe_list(edit self, records: [List<F64>], random: fn() -> F6
   }
 
   var verdicts = List<Verdict>()
-  for arrival in take arrivals { verdicts.push(@admit(arrival)) }
+  for position, arrival in take arrivals {
+    invariant verdicts.size == position
+    invariant @dimensions.size == old @dimensions.size and @tree_count() == (old self).tree_count()
+    invariant @window.missing() == max((old self).window.missing() - position, 0)
+    invariant if position == 0 { identical(self, old self) }
+
+    verdicts.push(@admit(arrival))
+  }
+
   verdicts
 }
 
@@ -487,6 +516,11 @@ internal spec fn Detector.run_length(self) -> Int { @window.earlier.size }
 pub spec fn Detector.accepts(self, record: [F64]) -> Bool {
   record.size == @dimensions.size
     and every d, x in record { (x / @dimensions[d].scale).is_finite() }
+}
+
+spec fn Detector.fits(self, arrival: Arrival, ahead: Int) -> Bool {
+  arrival.point.size == @dimensions.size
+    and arrival.draws.size == if ahead >= @window.missing() { @tree_count() } else { 0 }
 }
 
 // Whether a part is above 0, and no other is more than three times as large.
