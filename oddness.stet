@@ -230,13 +230,32 @@ pub fn Detector.observe(edit self, record: [F64], random: fn() -> F64) -> Verdic
     }
   }
 
-  @admit(@check(record, 0, random))
+  // `observe_list` is proved to repeat this step.
+  claim if succeeds {
+    draws_taken().size == (old self).draws_needed(0)
+      and (old self).after(record, draws_taken()) is some(step)
+      and identical(result, step.verdict)
+      and identical(self, step.detector)
+  }
+
+  arrival = @check(record, 0, random)
+  prove identical(draws_taken(), arrival.draws)
+  prove @fits(arrival, 0) and identical(arrival.point, @to_point(record))
+  @admit(arrival)
 }
 
 // Observes the records in turn, oldest first, and returns a verdict for each. If one can't be
 // observed, none of them is.
 pub fn Detector.observe_list(edit self, records: [List<F64>], random: fn() -> F64) -> List<Verdict>
     fails ListProblem {
+  // It gives the verdicts, and leaves the detector, as `observe` would with the same numbers.
+  claim if succeeds {
+    (old self).one_at_a_time(records, draws_taken()) is some(run)
+      and identical(result, run.verdicts)
+      and identical(self, run.detector)
+      and run.taken == draws_taken().size
+  }
+
   claim if succeeds {
     result.size == records.size and every record in records { (old self).accepts(record) }
   }
@@ -260,7 +279,9 @@ pub fn Detector.observe_list(edit self, records: [List<F64>], random: fn() -> F6
   for position, record in records {
     invariant arrivals.size == position
     invariant every i in 0..position { @accepts(records[i]) }
+    invariant every i, held in arrivals { identical(held.point, @to_point(records[i])) }
     invariant every i, held in arrivals { @fits(held, i) }
+    invariant identical(draws_taken(), draws_of(arrivals))
 
     arrival = @check(record, position, random) catch problem {
       fail ListProblem { position, problem }
@@ -269,14 +290,30 @@ pub fn Detector.observe_list(edit self, records: [List<F64>], random: fn() -> F6
     arrivals.push(arrival)
   }
 
+  spec checked = arrivals
+  spec draws = draws_taken()
   var verdicts = List<Verdict>()
   for position, arrival in take arrivals {
+    invariant (old self).one_at_a_time(records[..position], draws) is some(run)
+      and identical(verdicts, run.verdicts)
+      and identical(self, run.detector)
+      and run.taken == draws_of(checked[..position]).size
     invariant verdicts.size == position
-    invariant @dimensions.size == old @dimensions.size and @tree_count() == (old self).tree_count()
+    invariant identical(@dimensions, old @dimensions) and @tree_count() == (old self).tree_count()
     invariant @window.missing() == max((old self).window.missing() - position, 0)
     invariant if position == 0 { identical(self, old self) }
 
-    verdicts.push(@admit(arrival))
+    spec taken = draws_of(checked[..position]).size
+    proof draws_are_in_order(checked, position)
+    prove arrival.draws.size == @draws_needed(0)
+    prove identical(draws[taken..taken + @draws_needed(0)], arrival.draws)
+    prove identical(arrival.point, @to_point(records[position]))
+    spec before = self
+    verdict = @admit(arrival)
+    prove before.after(records[position], checked[position].draws) is some(step)
+      and identical(step.verdict, verdict)
+      and identical(step.detector, self)
+    verdicts.push(verdict)
   }
 
   verdicts
@@ -292,8 +329,7 @@ fn Detector.check(self, record: [F64], ahead: Size, random: fn() -> F64) -> Arri
 
 // Does the rest of observing, which can't fail.
 fn Detector.admit(edit self, take arrival: Arrival) -> Verdict {
-  proved require arrival.point.size == @dimensions.size
-  proved require if @has_shingle() { arrival.draws.size == @tree_count() }
+  proved require @fits(arrival, 0)
 
   Arrival { point, draws } = take arrival
   shingle = @window.shingle(point) else {
@@ -518,9 +554,42 @@ pub spec fn Detector.accepts(self, record: [F64]) -> Bool {
     and every d, x in record { (x / @dimensions[d].scale).is_finite() }
 }
 
+// How many random numbers a record takes, if `ahead` others are observed first.
+spec fn Detector.draws_needed(self, ahead: Int) -> Int {
+  if @run_length() + ahead >= @shingle_size() - 1 { @tree_count() } else { 0 }
+}
+
 spec fn Detector.fits(self, arrival: Arrival, ahead: Int) -> Bool {
-  arrival.point.size == @dimensions.size
-    and arrival.draws.size == if ahead >= @window.missing() { @tree_count() } else { 0 }
+  arrival.point.size == @dimensions.size and arrival.draws.size == @draws_needed(ahead)
+}
+
+// The random numbers that this call has taken so far, in order, if none was refused.
+spec fn draws_taken() -> [Draw] { to_draw.calls.map(call => call.result else 0.0) }
+
+spec fn draws_of(arrivals: [Arrival]) -> [Draw] { arrivals.flat_map(arrival => arrival.draws) }
+
+data Step { detector: Detector, verdict: Verdict }
+
+// What `observe` leaves and returns if it takes these numbers. It isn't a spec function, since a
+// proof would then have to show that `admit` doesn't run out of memory.
+fn Detector.after(take self, record: [F64], draws: [Draw]) -> Step? {
+  proved require draws.size == @draws_needed(0)
+
+  point = @to_point(record) catch _ { return none }
+  verdict = @admit(Arrival { point, draws })
+  Step { detector: self, verdict }
+}
+
+spec data Run { detector: Detector, verdicts: List<Verdict>, taken: Int }
+
+// The same for one record after another, where each takes the next numbers that it needs.
+spec fn Detector.one_at_a_time(self, records: [List<F64>], draws: [Draw]) -> Run? {
+  record = records.last() else return Run { detector: self, verdicts: [], taken: 0 }
+  run = try @one_at_a_time(records[..records.size - 1], draws)
+  count = run.detector.draws_needed(0)
+  if not (0 <= run.taken <= draws.size - count and count <= Size.max_items()) { return none }
+  step = try run.detector.after(record, draws[run.taken..run.taken + count])
+  Run { detector: step.detector, verdicts: run.verdicts + [step.verdict], taken: run.taken + count }
 }
 
 // Whether a part is above 0, and no other is more than three times as large.
@@ -580,4 +649,16 @@ proof fn whole_is_an_amount(shares: [F64]) {
   claim tree.is_amount(shares.sum())
 
   if shares.size > 0 { whole_is_an_amount(shares[..shares.size - 1]) }
+}
+
+proof fn draws_are_in_order(arrivals: [Arrival], at: Int) {
+  require 0 <= at < arrivals.size
+
+  spec start = draws_of(arrivals[..at]).size
+  spec end = start + arrivals[at].draws.size
+  claim draws_of(arrivals[..at + 1]).size == end
+  claim end <= draws_of(arrivals).size
+    and identical(draws_of(arrivals)[start..end], arrivals[at].draws)
+
+  prove identical(arrivals, arrivals[..at] + [arrivals[at]] + arrivals[at + 1..])
 }

@@ -67,6 +67,27 @@ pub fn observe_with(edit detector: Detector, record: [F64], edit numbers: Deque<
   _ = detector.observe(record, () => numbers.pop_front() else F64.nan())
 }
 
+// A list of good records is never refused, so long as its random numbers are in range. As above,
+// the claims of `observe_list` are proved for this closure, which can return any floats at all.
+pub fn observe_list_with(edit detector: Detector, records: [List<F64>], edit numbers: Deque<F64>) {
+  spec are_in_range = every number in old numbers.items() { 0.0 <= number < 1.0 }
+  claim if are_in_range {
+    succeeds == every record in records { (old detector).accepts(record) }
+  }
+
+  _ = detector.observe_list(records, () => {
+    invariant if are_in_range {
+      every number in numbers.items() { 0.0 <= number < 1.0 }
+    }
+
+    numbers.pop_front() else 0.0
+  }) catch refusal {
+    prove if are_in_range { refusal.problem is not :bad_random(_) }
+    prove if are_in_range { not (old detector).accepts(records[refusal.position]) }
+    fail refusal
+  }
+}
+
 pub type Event = arrival(List<F64>) | gap
 
 // No flag goes unreported. Whatever gaps and refusals a stream has, each flagged record is an
