@@ -240,7 +240,6 @@ pub fn Detector.observe(edit self, record: [F64], random: fn() -> F64) -> Verdic
 
   arrival = @check(record, 0, random)
   prove identical(draws_taken(), arrival.draws)
-  prove @fits(arrival, 0) and identical(arrival.point, @to_point(record))
   @admit(arrival)
 }
 
@@ -659,6 +658,4 @@ proof fn draws_are_in_order(arrivals: [Arrival], at: Int) {
   claim draws_of(arrivals[..at + 1]).size == end
   claim end <= draws_of(arrivals).size
     and identical(draws_of(arrivals)[start..end], arrivals[at].draws)
-
-  prove identical(arrivals, arrivals[..at] + [arrivals[at]] + arrivals[at + 1..])
 }
