@@ -27,3 +27,4 @@ check_example() {
 
 check_example 1 "odd: cpu and requests"
 check_example 2 "alarm at reading 4"
+check_example 3 "alarm at position 2"
