@@ -380,7 +380,8 @@ pub fn Detector.assess(self, record: [F64]) -> Verdict fails Problem {
       == (@warm_up_left() == 0
         and @has_shingle()
         and result.score >= 1.0 / F64(@forest.capacity)
-        and (@history.scores.items().count(earlier => earlier >= result.score) < @flag_top
+        and (@history.scores.items().count(earlier => earlier >= result.score)
+            < @places_for(result.score)
           or @reaches_always_flag(result.score)))
   }
 
@@ -402,12 +403,14 @@ pub fn Detector.assess(self, record: [F64]) -> Verdict fails Problem {
     result.is_flagged
       == (result.rank is some(place)
         and result.score >= 1.0 / F64(@forest.capacity)
-        and (place <= @flag_top or @reaches_always_flag(result.score)))
+        and (place <= @places_for(result.score) or @reaches_always_flag(result.score)))
   }
 
-  // Only `always_flag` can flag a record that's no odder than any in the history.
+  // Only `always_flag`, or having more places than the history has scores, can flag a record that's
+  // no odder than any in the history.
   claim if succeeds and result.is_flagged and not @reaches_always_flag(result.score) {
-    any earlier in @history.scores.items() { not earlier >= result.score }
+    @places_for(result.score) > @history.capacity
+      or any earlier in @history.scores.items() { not earlier >= result.score }
   }
 
   // Unless `always_flag` is off, no history can hide a record that's cut off from the whole sample.
@@ -615,6 +618,11 @@ spec fn Detector.is_well_split(self, verdict: Verdict) -> Bool {
       part.name == @dimensions[d].name and 0.0 <= part.amount <= verdict.score
     }
     and every amount in verdict.by_age { 0.0 <= amount <= verdict.score }
+}
+
+// How many of the top ranks are flagged, for this score.
+spec fn Detector.places_for(self, score: F64) -> Int {
+  if score >= 0.25 { @flag_top * @shingle_size() } else { @flag_top }
 }
 
 spec fn Detector.reaches_always_flag(self, score: F64) -> Bool {

@@ -9,7 +9,7 @@ data ModelAlarm { arrivals: List<Int>, score: F64 }
 
 type Model {
   dimensions: List<Dimension>,
-  shingle_size: Int,
+  settings: Settings,
   plain: Detector,
   run: List<List<F64>> = [],  // Every record that has been observed since the latest gap.
   observed: Int = 0,
@@ -19,25 +19,29 @@ type Model {
 fn Model.new(dimensions: [Dimension], settings: Settings) -> Model {
   repeated = List.filled(settings.shingle_size, copy dimensions).flat_map(fields => fields)
   plain = Detector(repeated, Settings { ..settings, shingle_size: 1 })
-  Model { dimensions, shingle_size: settings.shingle_size, plain }
+  Model { dimensions, settings, plain }
 }
 
 // Observes a record, and expects the verdict that the real detector gave for it.
 fn Model.check(edit self, record: [F64], verdict: Verdict, edit rng: random.Rng) {
   @run.push(record)
   @observed += 1
-  if @run.size < @shingle_size {
+  if @run.size < @settings.shingle_size {
     breakdown = @dimensions.map(field => Contribution { name: field.name, amount: 0.0 })
-    by_age = List.filled(@shingle_size, 0.0)
+    by_age = List.filled(@settings.shingle_size, 0.0)
     expect verdict
       == Verdict { score: 0.0, breakdown, rank: none, is_flagged: false, by_age, is_alarm: false }
     return
   }
 
-  long = @run.last_items(@shingle_size).flat_map(values => values)
+  long = @run.last_items(@settings.shingle_size).flat_map(values => values)
   expected = @plain.observe(long, () => rng.float())
-  expect verdict.score == expected.score
-  expect verdict.rank == expected.rank and verdict.is_flagged == expected.is_flagged
+  expect verdict.score == expected.score and verdict.rank == expected.rank
+
+  is_added = expected.score >= max(0.25, 1.0 / F64(@settings.sample_size))
+    and expected.rank is some(place)
+    and place <= @settings.flag_top * @settings.shingle_size
+  expect verdict.is_flagged == (expected.is_flagged or is_added)
 
   expect verdict.breakdown.map(part => part.name) == @dimensions.map(field => field.name)
   expect_split(
@@ -51,7 +55,7 @@ fn Model.check(edit self, record: [F64], verdict: Verdict, edit rng: random.Rng)
   oldest_first = expected.breakdown.chunks(record.size).map(parts => parts.sum(part => part.amount))
   expect_split(verdict.score, verdict.by_age, oldest_first.reversed())
 
-  arrivals = List.filled_by(@shingle_size, age => @observed - age)
+  arrivals = List.filled_by(@settings.shingle_size, age => @observed - age)
   is_old_news = @alarms.last() is some(latest)
     and arrivals.any(number => latest.arrivals.has(number))
     and verdict.score <= 2.0 * latest.score

@@ -57,6 +57,31 @@ test "with shingles, a score of exactly 0.25 gets the extra places, and a lower 
   }
 }
 
+test "fewer spikes than flag_top never hide another, whatever the shingle's size" (seed: u32) {
+  var rng = random.new(seed)
+  (flag_top, shingle_size) = (1 + rng.below(5), 1 + rng.below(12))
+  settings = Settings {
+    trees: 1 + rng.below(4),
+    sample_size: 4 * flag_top * shingle_size,
+    history_size: flag_top * shingle_size + rng.below(100),
+    flag_top,
+    always_flag: none,
+    shingle_size,
+  }
+
+  var detector = Detector(level, settings)
+  while detector.is_warming_up() { _ = detector.observe([0.0], () => rng.float()) }
+
+  // The spikes have any size and sign, and may be in the same shingle.
+  for _ in 0..flag_top {
+    spike = [-1.0, 1.0][rng.below(2)] * 10.0.powi(rng.below(7))
+    for x in [spike] + zeros(rng.below(3 * shingle_size)) {
+      verdict = detector.observe([x], () => rng.float())
+      if verdict.score >= 0.25 { expect verdict.is_flagged }
+    }
+  }
+}
+
 test "in shingles of noise, a score below 0.25 still needs a rank of flag_top" {
   set_time_limit(120s)
   var detector = of_size(12), rng = random.new(1)
