@@ -18,15 +18,16 @@ None.
 7. A call that's refused changes nothing. So a list that's refused has none of its records observed,
    not even those before the bad one.
 8. A verdict has a rank exactly when warm-up is over and its record has a shingle. It's flagged
-   exactly when it has a rank, its score is at least 1 / `sample_size`, and either its rank is
-   `flag_top` or better or its score reaches `always_flag`. A score below 1 / `sample_size` is never
-   flagged, whatever the settings.
+   exactly when it has a rank, its score is at least 1 / `sample_size`, and one of these holds:
+   its rank is `flag_top` or better; its score is at least 0.25 and its rank is `flag_top` ×
+   `shingle_size` or better; or its score reaches `always_flag`. A score below 1 / `sample_size` is
+   never flagged, whatever the settings.
 9. Against the same history, if a score is flagged then so is every higher one.
 10. No records or random numbers can stop the program, however large the sample is, so long as it
     fits in memory.
-11. A shingle gets exactly the score, rank and flag that a detector of size 1 would give it, if
-    given each shingle as one long record, oldest first, with the same other settings and random
-    numbers.
+11. A shingle gets exactly the score and rank that a detector of size 1 would give it, if given each
+    shingle as one long record, oldest first, with the same other settings and random numbers. Its
+    flag differs only where rule 8 adds one for a score of at least 0.25.
 12. No shingle spans a gap, or holds a record that was refused or only assessed.
 13. A record with no shingle scores 0, takes no random numbers, and adds nothing to the sample or
     the history. A gap leaves those, and the progress of warm-up, as they were.

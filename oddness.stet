@@ -23,7 +23,8 @@ pub data Settings {
 
   // A record is flagged if its score ranks in the top `flag_top` against the last `history_size`
   // scores. So in a steady stream, these defaults flag about one record in 100. A score below
-  // 1 / `sample_size` is never flagged.
+  // 1 / `sample_size` is never flagged. One of at least 0.25 has `shingle_size` times as many
+  // places, so that an earlier spike doesn't hide it.
   history_size: Positive = 500,
   flag_top: Positive = 5,
 
@@ -504,12 +505,19 @@ fn Detector.judge(self, shingle: [Coordinate]) -> Verdict {
   Verdict { score, breakdown, rank, is_flagged, by_age, is_alarm: is_flagged and not is_repeat }
 }
 
+// The lowest score that gets `shingle_size` times as many places.
+const spike_score = 0.25
+
 fn Detector.flags(self, score: F64, rank: Int?) -> Bool {
   place = rank else return false
 
   // Such a score displaces less than one record, but can still beat a history of zeros.
   if score < 1.0 / F64(@forest.capacity) { return false }
-  place <= @flag_top or (@always_flag is some(threshold) and score >= threshold)
+
+  // One spike is in `shingle_size` shingles, and their scores mustn't take up all the places.
+  place <= @flag_top
+    or (score >= spike_score and place <= i128(@flag_top) * @window.shingle_size)
+    or (@always_flag is some(threshold) and score >= threshold)
 }
 
 fn Detector.to_point(self, record: [F64]) -> Point {
