@@ -1,0 +1,35 @@
+// Checks streams that repeat themselves. test/work.sh counts the work that these take.
+
+import math { tau }
+import oddness { Detector, Settings, Verdict }
+import random
+import ./helpers { level }
+
+pub type Wave = pulse | sine
+
+// Warms up with a shingle of a quarter of the wave's period, and a sample of three periods.
+pub fn warm_up(wave: Wave, period: Int, trees: Int, is_list: Bool) -> List<Verdict> {
+  settings = Settings { trees, shingle_size: period / 4, sample_size: 3 * period }
+  count = settings.sample_size + settings.history_size + settings.shingle_size - 1
+  records: List<List<F64>> = List.filled_by(count, t => match wave {
+    :pulse => [if t % period == 0 { 1.0 } else { 0.0 }]
+    :sine => [(tau * F64(t) / F64(period)).sin()]
+  })
+
+  var detector = Detector(level, settings), rng = random.new(1)
+  if is_list { return detector.observe_list(records, () => rng.float()) }
+  records.map(record => detector.observe(record, () => rng.float()))
+}
+
+// The digest is from a version that measured every box, even for a shingle that the sample held.
+test "a pulse keeps its scores and their splits, to the last digit" {
+  set_time_limit(120s)
+  var digest: u64 = 0
+  for verdict in warm_up(:pulse, 360, 50, true) {
+    for x in [verdict.score, verdict.breakdown[0].amount] + verdict.by_age {
+      digest = (digest *% 1_000_003) ^ x.bits()
+    }
+  }
+
+  expect digest == 10_699_310_486_088_283_851
+}
