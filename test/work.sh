@@ -18,3 +18,17 @@ for period in 360 1440; do
     [ "$pulse" -le $((3 * sine)) ]
   done
 done
+
+# Prints the work of 500 records once the sample is full, for a stream and a seed.
+steady_work() {
+  filling=$(work "keep_going(:$1, $2, 0)") && all=$(work "keep_going(:$1, $2, 500)") &&
+    echo $((all - filling))
+}
+
+# However deep its blips make the trees, a cycle that the sample holds costs no more than noise.
+for seed in 1 2 3 4 5 6 7 8 9 10; do
+  blips=$(steady_work blips $seed)
+  noise=$(steady_work noise $seed)
+  echo "seed $seed: the blips take $blips, and noise $noise"
+  [ "$blips" -le "$noise" ]
+done

@@ -1,7 +1,7 @@
 // Checks streams that repeat themselves. test/work.sh counts the work that these take.
 
 import math { tau }
-import oddness { Detector, Settings, Verdict }
+import oddness { Detector, Dimension, Settings, Verdict }
 import random
 import ./helpers { level }
 
@@ -19,6 +19,33 @@ pub fn warm_up(wave: Wave, period: Int, trees: Int, is_list: Bool) -> List<Verdi
   var detector = Detector(level, settings), rng = random.new(1)
   if is_list { return detector.observe_list(records, () => rng.float()) }
   records.map(record => detector.observe(record, () => rng.float()))
+}
+
+pub type Stream = blips | noise
+
+// Draws some settings, and a cycle that's flat apart from a few blips and fits in the sample.
+// Observes enough to fill the sample, and then `more` records. Noise gets the same settings.
+pub fn keep_going(stream: Stream, seed: Int, more: Int) -> List<Verdict> {
+  var rng = random.new(seed)
+  dimensions = List.filled_by(1 + rng.below(3), d => Dimension { name: "{d}" })
+  shingle_size = 60 + rng.below(140)
+  period = shingle_size + rng.below(3 * shingle_size)
+  sample_size = period + [0, period, rng.below(2 * period)][rng.below(3)]
+
+  var cycle = List.filled(period, List.filled(dimensions.size, 0.0))
+  for _ in 0..1 + rng.below(3) {
+    cycle[rng.below(period)][rng.below(dimensions.size)] = rng.normal()
+  }
+
+  var detector = Detector(dimensions, Settings { trees: 4, shingle_size, sample_size })
+  List.filled_by(shingle_size - 1 + sample_size + more, t => {
+    record = match stream {
+      :blips => cycle[t % period]
+      :noise => dimensions.map(_ => rng.normal())
+    }
+
+    detector.observe(record, () => rng.float())
+  })
 }
 
 // The digest is from a version that measured every box, even for a shingle that the sample held.
