@@ -37,7 +37,11 @@ pub fn Forest.displacement(self, point: [Coordinate]) -> List<F64> {
   // The whole is added up on its own. The parts round differently for each way of splitting it, and
   // their sum would break the ties that ranks depend on.
   var whole = 0.0
-  for root in @trees { whole += root.add_displacement(point, edit by_dimension) }
+  is_duplicate = @trees[0].count_copies(point) > 0
+  for root in @trees {
+    whole += root.add_displacement(point, edit by_dimension, is_duplicate)
+  }
+
   most = F64(@tree_count) * F64(@sample.size)
   for edit amount in by_dimension { amount /= most }
   round_parts(edit by_dimension, min(whole / most, 1.0))  // Only rounding can take it past 1.
@@ -85,11 +89,23 @@ pub fn Forest.learn(edit self, take point: Point, draws: [Draw]) {
   if @trees.is_empty() {
     @trees = List.filled(@tree_count, tree.leaf(point))
   } else {
+    // The trees all hold the same points, so one can answer for the rest.
+    is_duplicate = @trees[0].count_copies(point) > 0
+    leaves_a_twin =
+      oldest is some(leaving) and (leaving == point or @trees[0].count_copies(leaving) > 1)
     for i in 0..@trees.size {
       invariant every j in 0..i { holds_just(@trees[j], @sample.items() + [point]) }
       invariant every j in i..@trees.size { holds_just(@trees[j], before) }
 
-      turn_over(edit @trees[i], point, draws[i], oldest, proof_only(@sample.items()))
+      turn_over(
+        edit @trees[i],
+        point,
+        draws[i],
+        is_duplicate,
+        oldest,
+        leaves_a_twin,
+        proof_only(@sample.items()),
+      )
     }
   }
 
@@ -102,7 +118,9 @@ fn turn_over(
   edit root: Node,
   point: Point,
   draw: Draw,
+  is_duplicate: Bool,
   oldest: Point?,
+  leaves_a_twin: Bool,
   staying: ProofOnly<List<Point>>,
 ) {
   proved require point.size == root.box.size and root.count < Size.largest()
@@ -110,12 +128,16 @@ fn turn_over(
     root,
     if oldest is some(leaving) { [leaving] + staying } else { staying },
   )
+  proved require if is_duplicate { root.copies(point) > 0 }
+  proved require if leaves_a_twin and oldest is some(leaving) {
+    root.copies(leaving) + tree.one_if_same(leaving, point) > 1
+  }
 
   claim holds_just(root, staying + [point]) and root.box.size == point.size
 
   // Inserting comes first, so that a tree is never empty.
-  root.insert(point, draw)
-  if oldest is some(leaving) { root.remove(leaving) }
+  root.insert(point, draw, is_duplicate: is_duplicate)
+  if oldest is some(leaving) { root.remove(leaving, is_duplicate: leaves_a_twin) }
 }
 
 spec fn holds_just(root: Node, points: [Point]) -> Bool {

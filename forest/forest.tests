@@ -58,7 +58,14 @@ test "a forest scores as the mean of separate trees, each with its own draws" {
   // The larger sample grows past the size at which edits stop recursing.
   capacity = each(1, 7, 320)
   var rng = random.new(1), forest = Forest(2, 3, capacity)
-  points: List<Point> = List.filled_by(2 * capacity + 5, _ => [rng.normal(), F64(rng.below(4))])
+  has_duplicates = each(false, true)
+  points: List<Point> = List.filled_by(2 * capacity + 5, _ => {
+    [
+      if has_duplicates { F64(rng.below(1 + capacity / 4)) } else { rng.normal() },
+      F64(rng.below(4)),
+    ]
+  })
+
   var roots = List.filled(3, tree.leaf(points[0]))
   forest.learn(points[0], [0.0; 3])
   for at in 1..points.size {

@@ -14,6 +14,7 @@ inline fn Trail.descend(edit self, edit node: Node, point: [Coordinate]) {
 
   claim node.box.size == point.size and @leads_to(node.box) and node.count < old node.count
   claim @follows(point) == (old self).follows(point)
+  claim if (old self).is_fitted_to(old node.box) { @is_fitted_to(node.box) }
   claim node.copies(point) == (old node).copies(point)
   claim node.count + @count() == old node.count + (old self).count()
   claim every other: Point {
@@ -29,9 +30,11 @@ inline fn Trail.descend(edit self, edit node: Node, point: [Coordinate]) {
   @forks.push(Fork { box, branch: opened, is_left_near })
 }
 
-// Puts the tree back together above a node, with new counts and boxes, and leaves the root there.
-inline fn Trail.climb(edit self, edit node: Node) {
+// Puts the tree back together above a node, with new counts, and leaves the root there. The boxes
+// are only fitted again if the node's was resized.
+inline fn Trail.climb(edit self, edit node: Node, is_resized: Bool) {
   proved require @leads_to(node.box) and node.count + @count() <= Size.largest()
+  proved require is_resized or @is_fitted_to(node.box)
 
   claim node.box.size == old node.box.size and node.count == old node.count + (old self).count()
   claim every other: Point {
@@ -40,22 +43,25 @@ inline fn Trail.climb(edit self, edit node: Node) {
 
   while @forks.pop() is some(fork) {
     invariant node.box.size == old node.box.size and @leads_to(node.box)
+    invariant is_resized or @is_fitted_to(node.box)
     invariant node.count + @count() == old node.count + (old self).count()
     invariant every other: Point {
       node.copies(other) + @copies(other) == (old node).copies(other) + (old self).copies(other)
     }
 
-    fork.close(edit node)
+    fork.close(edit node, is_resized)
   }
 }
 
 // Puts a node in as the near child, and replaces it with the parent.
-inline fn Fork.close(take self, edit node: Node) {
+inline fn Fork.close(take self, edit node: Node, is_resized: Bool) {
   proved require @admits(node.box) and node.count + @far().count <= Size.largest()
+  proved require is_resized or bounds.is_fitted(@box, node.box, @far().box)
 
   spec far = (old self).far()
   claim node.count == old node.count + far.count
   claim bounds.is_fitted(node.box, old node.box, far.box)
+  claim is_resized or identical(node.box, old @box)
   claim every other: Point {
     node.copies(other) == (old node).copies(other) + far.copies(other)
   }
@@ -64,7 +70,7 @@ inline fn Fork.close(take self, edit node: Node) {
   var box = stale, branch = opened
   edit near = if is_left_near { branch.left } else { branch.right }
   swap(edit node, edit near)
-  bounds.fit(edit box, branch.left.box, branch.right.box)
+  if is_resized { bounds.fit(edit box, branch.left.box, branch.right.box) }
   node = Node { count: branch.left.count + branch.right.count, box, branch }
 }
 
@@ -89,6 +95,17 @@ spec fn Fork.admits(self, box: [Range]) -> Bool {
 spec fn Trail.leads_to(self, box: [Range]) -> Bool {
   every j, fork in @forks {
     fork.admits(box) and every i in 0..j { @forks[i].admits(fork.far().box) }
+  }
+}
+
+// Whether no box on the trail would change if it were put back together above this one.
+spec fn Trail.is_fitted_to(self, box: [Range]) -> Bool {
+  every j, fork in @forks {
+    bounds.is_fitted(
+      fork.box,
+      if j + 1 < @forks.size { @forks[j + 1].box } else { box },
+      fork.far().box,
+    )
   }
 }
 

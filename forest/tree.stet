@@ -44,15 +44,39 @@ fn join(cut: Cut, take left: Node, take right: Node) -> Node {
   Node { count: left.count + right.count, box, branch: Box.of(Branch { cut, left, right }) }
 }
 
+// Returns how many copies of a point the tree holds.
+//
+// A duplicate is inside every box above its leaf, and adding or removing it changes none of them.
+// So the calls below can be told that a point is one, and then leave the boxes alone. Otherwise
+// each level takes time for each dimension, and rare blips make a tree as deep as it has
+// dimensions.
+pub fn Node.count_copies(self, point: [Coordinate]) -> Int {
+  require point.size == @box.size
+
+  claim result == @copies(point)
+
+  var node: read Node = self
+  while node.branch is some(branch) {
+    invariant node.box.size == point.size and node.copies(point) == @copies(point)
+    decreases node.count
+
+    node = if branch.cut.sends_left(point) { branch.left } else { branch.right }
+  }
+
+  if bounds.encloses(node.box, point) { node.count } else { 0 }
+}
+
 // Adds a point, so that the tree is distributed as one that was built from all its points at once.
 pub fn Node.insert(
   edit self,
   point: [Coordinate],
   draw: F64,
   limit: RecursionLimit = max_recursion,
+  is_duplicate: Bool = false,
 ) {
   require point.size == @box.size
   proved require @count < Size.largest()
+  proved require if is_duplicate { @copies(point) > 0 }
 
   claim @count == old @count + 1 and @box.size == point.size
   claim every other: Point {
@@ -62,6 +86,7 @@ pub fn Node.insert(
   var trail = Trail {}, rest = draw
   loop {
     invariant @box.size == point.size and trail.leads_to(@box) and trail.follows(point)
+    invariant if is_duplicate { @copies(point) > 0 and trail.is_fitted_to(@box) }
     invariant @count + trail.count() == old @count
     invariant every other: Point {
       @copies(other) + trail.copies(other) == (old self).copies(other)
@@ -70,36 +95,46 @@ pub fn Node.insert(
     decreases @count
 
     if @count <= limit {
-      @insert_recursively(point, rest, limit)
+      @insert_recursively(point, rest, limit, is_duplicate)
       break
     }
 
-    rest = @insert_here(point, rest) else break
+    rest = @insert_here(point, rest, is_duplicate or bounds.encloses(@box, point)) else break
     trail.descend(edit self, point)
   }
 
-  trail.climb(edit self)
+  trail.climb(edit self, is_resized: not is_duplicate)
 }
 
-fn Node.insert_recursively(edit self, point: [Coordinate], draw: F64, limit: RecursionLimit) {
+fn Node.insert_recursively(
+  edit self,
+  point: [Coordinate],
+  draw: F64,
+  limit: RecursionLimit,
+  is_duplicate: Bool,
+) {
   require point.size == @box.size
   proved require @count <= limit
+  proved require if is_duplicate { @copies(point) > 0 }
   decreases limit
 
   claim @count == old @count + 1 and bounds.is_stretched(@box, old @box, point)
+  claim if is_duplicate { identical(@box, old @box) }
   claim every other: Point {
     @copies(other) == (old self).copies(other) + one_if_same(other, point)
   }
 
-  rest = @insert_here(point, draw) else return
+  is_inside = is_duplicate or bounds.encloses(@box, point)
+  rest = @insert_here(point, draw, is_inside) else return
   if edit @branch is some(branch) {
     if branch.cut.sends_left(point) {
-      branch.left.insert_recursively(point, rest, limit - 1)
+      branch.left.insert_recursively(point, rest, limit - 1, is_duplicate)
     } else {
-      branch.right.insert_recursively(point, rest, limit - 1)
+      branch.right.insert_recursively(point, rest, limit - 1, is_duplicate)
     }
 
-    bounds.fit(edit @box, branch.left.box, branch.right.box)
+    prove if is_inside { bounds.is_fitted(@box, branch.left.box, branch.right.box) }
+    if not is_inside { bounds.fit(edit @box, branch.left.box, branch.right.box) }
     @count += 1
   }
 }
@@ -109,10 +144,11 @@ fn Node.insert_recursively(edit self, point: [Coordinate], draw: F64, limit: Rec
 //
 // The paper draws a new number at each level. One is enough, since a uniform draw is still uniform
 // within whichever side of a chance it fell on, and can be stretched out for the next choice.
-inline fn Node.insert_here(edit self, point: [Coordinate], draw: F64) -> F64? {
+inline fn Node.insert_here(edit self, point: [Coordinate], draw: F64, is_inside: Bool) -> F64? {
   proved require point.size == @box.size and @count < Size.largest()
+  proved require is_inside == bounds.encloses(@box, point)
 
-  if bounds.encloses(@box, point) {
+  if is_inside {
     if @branch is not none { return draw }
     @count += 1
     return none
@@ -142,9 +178,15 @@ fn Node.split_off(edit self, point: [Coordinate], cut: Cut) {
 }
 
 // Removes one copy of a point that the tree holds, and that isn't its last point.
-pub fn Node.remove(edit self, point: [Coordinate], limit: RecursionLimit = max_recursion) {
+pub fn Node.remove(
+  edit self,
+  point: [Coordinate],
+  limit: RecursionLimit = max_recursion,
+  is_duplicate: Bool = false,
+) {
   require point.size == @box.size, @count > 1
   proved require @copies(point) > 0
+  proved require if is_duplicate { @copies(point) > 1 }
 
   claim @count == old @count - 1 and @box.size == point.size
   claim every other: Point {
@@ -155,6 +197,7 @@ pub fn Node.remove(edit self, point: [Coordinate], limit: RecursionLimit = max_r
   loop {
     invariant @box.size == point.size and trail.leads_to(@box)
     invariant @count > 1 and @copies(point) > 0
+    invariant if is_duplicate { @copies(point) > 1 and trail.is_fitted_to(@box) }
     invariant @count + trail.count() == old @count
     invariant every other: Point {
       @copies(other) + trail.copies(other) == (old self).copies(other)
@@ -163,7 +206,7 @@ pub fn Node.remove(edit self, point: [Coordinate], limit: RecursionLimit = max_r
     decreases @count
 
     if @count <= limit {
-      @remove_recursively(point, limit)
+      @remove_recursively(point, limit, is_duplicate)
       break
     }
 
@@ -171,15 +214,22 @@ pub fn Node.remove(edit self, point: [Coordinate], limit: RecursionLimit = max_r
     trail.descend(edit self, point)
   }
 
-  trail.climb(edit self)
+  trail.climb(edit self, is_resized: not is_duplicate)
 }
 
-fn Node.remove_recursively(edit self, point: [Coordinate], limit: RecursionLimit) {
+fn Node.remove_recursively(
+  edit self,
+  point: [Coordinate],
+  limit: RecursionLimit,
+  is_duplicate: Bool,
+) {
   require point.size == @box.size
   proved require 1 < @count <= limit and @copies(point) > 0
+  proved require if is_duplicate { @copies(point) > 1 }
   decreases limit
 
   claim @count == old @count - 1 and bounds.is_within(@box, old @box)
+  claim if is_duplicate { identical(@box, old @box) }
   claim every other: Point {
     @copies(other) == (old self).copies(other) - one_if_same(other, point)
   }
@@ -187,8 +237,8 @@ fn Node.remove_recursively(edit self, point: [Coordinate], limit: RecursionLimit
   if @remove_here(point) { return }
   if edit @branch is some(branch) {
     edit child = if branch.cut.sends_left(point) { branch.left } else { branch.right }
-    child.remove_recursively(point, limit - 1)
-    bounds.fit(edit @box, branch.left.box, branch.right.box)
+    child.remove_recursively(point, limit - 1, is_duplicate)
+    if not is_duplicate { bounds.fit(edit @box, branch.left.box, branch.right.box) }
     @count -= 1
   }
 }
@@ -196,7 +246,13 @@ fn Node.remove_recursively(edit self, point: [Coordinate], limit: RecursionLimit
 // Removes the point if this is its leaf, or if it's all that a child holds. Otherwise it's further
 // down, and this returns false.
 inline fn Node.remove_here(edit self, point: [Coordinate]) -> Bool {
-  proved require point.size == @box.size and @count > 1
+  proved require point.size == @box.size and @count > 1 and @copies(point) > 0
+
+  claim if result {
+    every other: Point {
+      @copies(other) == (old self).copies(other) - one_if_same(other, point)
+    }
+  }
 
   branch = @branch else {
     @count -= 1
@@ -225,9 +281,15 @@ fn Node.collapse(edit self, keep_left: Bool) {
 // This is the paper's collusive displacement. Each cut above the point's leaf has a ratio, which is
 // the points on its far side for each one on the point's side, and the best ratio counts. So an odd
 // point can't hide among a few others like it. The ratio is credited to that cut's dimension.
-pub fn Node.add_displacement(self, point: [Coordinate], edit by_dimension: [F64]) -> F64 {
+pub fn Node.add_displacement(
+  self,
+  point: [Coordinate],
+  edit by_dimension: [F64],
+  is_duplicate: Bool = false,
+) -> F64 {
   require point.size == @box.size, by_dimension.size == @box.size, point.size > 0
   proved require every amount in by_dimension { is_amount(amount) }
+  proved require if is_duplicate { @copies(point) > 0 }
 
   claim is_amount(result) and every amount in by_dimension { is_amount(amount) }
 
@@ -242,22 +304,25 @@ pub fn Node.add_displacement(self, point: [Coordinate], edit by_dimension: [F64]
     decreases node.count
 
     // A new cut here would leave the point alone, with all of this node on the far side.
-    stretch = bounds.stretch(node.box, point)
-    chance = stretch.chance()
-    whole += reach * chance * max(F64(node.count), best_ratio)
-    if F64(node.count) < best_ratio {
-      by_dimension[best_dimension] += reach * chance * best_ratio
-    } else if chance > 0.0 {
-      for d, range in node.box {
-        invariant every amount in by_dimension { is_amount(amount) }
+    if not is_duplicate {
+      stretch = bounds.stretch(node.box, point)
+      chance = stretch.chance()
+      whole += reach * chance * max(F64(node.count), best_ratio)
+      if F64(node.count) < best_ratio {
+        by_dimension[best_dimension] += reach * chance * best_ratio
+      } else if chance > 0.0 {
+        for d, range in node.box {
+          invariant every amount in by_dimension { is_amount(amount) }
 
-        chance_here = range.gap(point[d], stretch.zoom) / stretch.sides
-        prove 0.0 <= chance_here <= 1.0
-        by_dimension[d] += reach * chance_here * F64(node.count)
+          chance_here = range.gap(point[d], stretch.zoom) / stretch.sides
+          prove 0.0 <= chance_here <= 1.0
+          by_dimension[d] += reach * chance_here * F64(node.count)
+        }
       }
+
+      reach *= 1.0 - chance
     }
 
-    reach *= 1.0 - chance
     branch = node.branch else break
     near = if branch.cut.sends_left(point) { branch.left } else { branch.right }
     ratio = F64(node.count - near.count) / F64(near.count + 1)
