@@ -521,6 +521,10 @@ fn Detector.flags(self, score: F64, rank: Int?) -> Bool {
 }
 
 fn Detector.to_point(self, record: [F64]) -> Point {
+  // Without these, an importer's search can't prove that a list of good records isn't refused.
+  claim succeeds == @accepts(record)
+  claim never fails :bad_random(_)
+
   claim if succeeds { result.size == @dimensions.size }
   claim if succeeds {
     result.size == record.size and every d, x in result { x == record[d] / @dimensions[d].scale }

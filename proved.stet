@@ -81,11 +81,7 @@ pub fn observe_list_with(edit detector: Detector, records: [List<F64>], edit num
     }
 
     numbers.pop_front() else 0.0
-  }) catch refusal {
-    prove if are_in_range { refusal.problem is not :bad_random(_) }
-    prove if are_in_range { not (old detector).accepts(records[refusal.position]) }
-    fail refusal
-  }
+  })
 }
 
 pub type Event = arrival(List<F64>) | gap

@@ -1,7 +1,6 @@
 #!/bin/sh
 # Proves every claim as an importer would, without proofs/found/, which `stet add` doesn't copy. So
-# it can fail even if `stet prove` passes here. It takes about two minutes. Run it from the package's
-# folder after changing any code or claim.
+# it can fail even if `stet prove` passes here.
 set -eu
 
 package=$PWD
