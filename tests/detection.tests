@@ -63,6 +63,16 @@ test "with the defaults, normal noise is flagged by its rank alone" {
   }
 }
 
+test "a slow drift is flagged about as often as a steady stream, as the README warns" {
+  var rng = random.new(1), detector = Detector([Dimension { name: "a" }]), flags = 0
+  for _ in 0..1000 { _ = detector.observe([rng.normal()], () => rng.float()) }
+  for t in 1..=5000 {
+    if detector.observe([rng.normal() + 0.01 * F64(t)], () => rng.float()).is_flagged { flags += 1 }
+  }
+
+  expect 40 <= flags <= 60  // 5 in 500 would be 50.
+}
+
 test "an idle stream with regular blips is flagged at the blips, and nowhere else" {
   var rng = random.new(1), detector = Detector(fields, Settings { sample_size: 100 })
   for at in 0..6000 {
