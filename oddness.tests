@@ -324,3 +324,11 @@ test "culprits are measured against the largest part, and not against the score 
   expect culprits_of([0.1, 0.2, 0.4, 0.0, 0.3]) == ["2", "4", "1"]
   expect culprits_of([0.0, 5e-324]) == ["1"]
 }
+
+test "dimensions that share a name keep their own parts, and can both be culprits" {
+  var detector = Detector([Dimension { name: "x" }, Dimension { name: "x" }])
+  for _ in 0..4 { _ = detector.observe([0.0, 0.0], () => 0.5) }
+  verdict = detector.assess([1.0, 3.0])
+  expect verdict.score == 1.0 and verdict.breakdown.map(part => part.amount) == [0.25, 0.75]
+  expect verdict.culprits() == ["x", "x"]
+}

@@ -2,6 +2,7 @@
 
 import oddness { Detector, Dimension, Settings }
 import random
+import ./helpers { flagged, observe_all, of_size, zeros }
 
 const fields = [Dimension { name: "a" }, Dimension { name: "b" }, Dimension { name: "c" }]
 const settings = Settings { trees: 20, sample_size: 128, history_size: 200, flag_top: 4 }
@@ -81,4 +82,10 @@ test "an idle stream with regular blips is flagged at the blips, and nowhere els
     is_due = is_blip and not detector.is_warming_up()
     expect detector.observe(record, () => rng.float()).is_flagged == is_due
   }
+}
+
+test "a sensor that sticks at its usual value isn't flagged, even with shingles" {
+  var rng = random.new(each(2..5)), detector = of_size(12)
+  verdicts = observe_all(edit detector, List.filled_by(1000, _ => rng.normal()) + zeros(1000))
+  expect flagged(verdicts).all(number => number < 1012)
 }

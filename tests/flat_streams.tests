@@ -152,3 +152,11 @@ test "a spike that has a twin in the sample scores a half, and needs its rank" {
   expect verdict.score.to_fixed(2) == "0.50" and verdict.rank == 2
   expect verdict.is_flagged == (flag_top == 2)
 }
+
+test "the smallest change from a flat stream is an alarm, and -0 is no change" {
+  var detector = Detector(errors)
+  verdicts = observe_all(edit detector, zeros(1000) + [-0.0, 5e-324])
+  (same, changed) = (verdicts[1000], verdicts[1001])
+  expect same.score == 0.0 and same.rank == 501 and same.culprits() == []
+  expect changed.score == 1.0 and changed.rank == 1 and changed.is_alarm
+}

@@ -112,3 +112,16 @@ test "noise gets the same verdicts in lists of any length as it does singly" {
   expect verdicts == expected
   expect listed.assess([9.0, 9.0, 9.0]) == single.assess([9.0, 9.0, 9.0])
 }
+
+test "a bad record can be skipped, by giving the rest as two lists with a gap between" {
+  var detector = of_size(2)
+  values = cycling(2) + [F64.nan(), 1.0, 0.0, 0.0]
+  expect as_list(edit detector, values) fails ListProblem { position: 1000, .. }
+
+  _ = as_list(edit detector, values[..1000])
+  detector.mark_gap()
+  (after, _) = as_list(edit detector, values[1001..])
+  expect after[0].score == 0.0 and after[1].score.to_fixed(5) == "0.00388" and after[2].score == 0.5
+  expect after.map(verdict => verdict.rank) == [none, 501, 1]
+  expect flagged(after) == [3] and alarms(after) == [3]
+}

@@ -154,3 +154,25 @@ test "a wave that drops to its midline is caught in at least 25 of 30 trials" {
 
   expect caught >= 25
 }
+
+test "a fault between two gaps is never scored, if it's shorter than a shingle" {
+  var detector = of_size(12), verdicts = observe_all(edit detector, zeros(1000))
+  for values in [List.filled(11, 1e6), zeros(12)] {
+    detector.mark_gap()
+    for x in values {
+      expect not detector.is_warming_up()
+      verdicts.append(observe_all(edit detector, [x]))
+    }
+  }
+
+  expect verdicts[1000..1022].all(verdict => verdict.score == 0.0 and verdict.rank is none)
+  expect verdicts[1022].score == 0.0 and verdicts[1022].rank == 501
+  expect flagged(verdicts) == []
+}
+
+test "a tiny blip delays the alarm for a huge spike that follows it" {
+  var detector = of_size(12)
+  verdicts = observe_all(edit detector, zeros(1000) + [0.001, 1e6] + zeros(20))
+  expect flagged(verdicts) == List.filled_by(13, age => 1001 + age)
+  expect alarms(verdicts) == [1001, 1013]
+}

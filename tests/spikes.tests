@@ -3,7 +3,7 @@
 
 import oddness { Detector, Dimension, Settings }
 import random
-import ./helpers { alarms, flagged, level, observe_all, of_size, zeros }
+import ./helpers { alarms, cycling, flagged, level, observe_all, of_size, zeros }
 
 test "a second spike is an alarm, though it ranks behind all the shingles of the first" {
   size = each(5, 12)
@@ -92,4 +92,28 @@ test "in shingles of noise, a score below 0.25 still needs a rank of flag_top" {
         == (verdict.rank is some(place) and place <= 5 and verdict.score >= 1.0 / 256.0)
     }
   }
+}
+
+test "with more places than the history has scores, even the last rank is flagged" {
+  settings = Settings {
+    shingle_size: 3,
+    sample_size: 4,
+    history_size: 2,
+    flag_top: 1,
+    always_flag: none,
+  }
+
+  var detector = Detector(level, settings)
+  verdicts = observe_all(edit detector, zeros(8) + [1.0, 0.0, 0.0])
+  expect verdicts[8..].map(verdict => verdict.score) == [1.0, 0.875, 0.75]
+  expect verdicts[8..].map(verdict => verdict.rank) == [1, 2, 3]
+  expect flagged(verdicts) == [9, 10, 11] and alarms(verdicts) == [9]
+}
+
+test "the extra places don't flag a score of 0.25 that's below 1 / sample_size" {
+  settings = Settings { shingle_size: 2, sample_size: 2, history_size: 2, flag_top: 2 }
+  var detector = Detector(level, settings)
+  verdicts = observe_all(edit detector, cycling(2)[..12])
+  expect verdicts[5..].all(verdict => verdict.score == 0.25 and verdict.rank == 3)
+  expect flagged(verdicts) == []
 }
