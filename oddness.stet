@@ -3,124 +3,13 @@
 
 pub module
 
+part detector/settings, detector/verdict, detector/problems
+
 import ./forest/bounds { Coordinate, Draw, Point }
 import ./forest/forest { Forest }
 import ./forest/tree
 import ./history { History }
 import ./window { Window }
-
-pub type Positive = forest.Positive
-pub type Scale = F64 where it.is_finite() and it > 0.0
-pub type Threshold = F64 where 0.0 < it <= 1.0
-
-// One field of a record. Cuts favor the dimensions whose values spread furthest, so each value is
-// first divided by its scale. Give the size of an ordinary swing, such as a standard deviation.
-pub data Dimension { name: Text, scale: Scale = 1.0 }
-
-pub data Settings {
-  trees: Positive = 50,         // More trees give steadier scores, and take longer.
-  sample_size: Positive = 256,  // How many of the latest shingles the trees hold.
-
-  // A record is flagged if its score ranks in the top `flag_top` against the last `history_size`
-  // scores. So in a steady stream, these defaults flag about one record in 100. A score below
-  // 1 / `sample_size` is never flagged. One of at least 0.25 has `shingle_size` times as many
-  // places, so that an earlier spike doesn't hide it.
-  history_size: Positive = 500,
-  flag_top: Positive = 5,
-
-  // A score at or above this is flagged whatever its rank. Give none to turn that off.
-  always_flag: Threshold? = 0.9,
-
-  // A record's shingle is this many of the latest records, ending with itself. That's what is
-  // scored and learned, so a size above 1 notices ordinary values that come in an odd order.
-  shingle_size: Positive = 1,
-} where flag_top <= history_size
-
-// The part of a score that's due to cuts in one dimension, across the whole shingle.
-pub data Contribution { name: Text, amount: F64 }
-
-pub data Verdict {
-  // The share of the sample that the shingle is cut off from, on average, from 0 to 1.
-  score: F64,
-
-  // The score's parts, in the order of the dimensions.
-  breakdown: List<Contribution>,
-
-  // 1 if the score is above all those in the history, 2 if it's above all but one, and so on.
-  // It's none during warm-up, and for a record that has no shingle.
-  rank: Int?,
-  is_flagged: Bool,
-
-  // The score split among the shingle's records: first this one's amount, then that of the one
-  // before, and so on.
-  by_age: List<F64> = [],
-
-  // Whether it's a flag that's news. One isn't if its shingle shares a record with that of the
-  // latest alarm, and its score is at most twice as high.
-  is_alarm: Bool = false,
-}
-
-// Returns the names of the dimensions that are responsible for the score, largest part first. Those
-// are the ones with at least a third as much as the largest. A score of 0 has none.
-pub fn Verdict.culprits(self) -> List<Text> {
-  // Every dimension that's responsible is named, and no other is.
-  claim every part in @breakdown { not @blames(part) or result.has(part.name) }
-  claim every name in result {
-    any part in @breakdown { part.name == name and @blames(part) }
-  }
-
-  // The first to be named has the largest part.
-  claim if result.first() is some(name) {
-    any part in @breakdown {
-      part.name == name and every other in @breakdown { not other.amount > part.amount }
-    }
-  }
-
-  parts = @breakdown.filter(part => part.amount > 0.0).sorted_by(part => -part.amount)
-  prove every part in @breakdown {
-    not part.amount > 0.0 or any held in parts { identical(held, part) }
-  }
-
-  prove every held in parts {
-    held.amount > 0.0 and any part in @breakdown { identical(held, part) }
-  }
-
-  largest = parts.first() else return []
-  prove every part in parts { -largest.amount <= -part.amount }
-  prove every part in parts { part.amount <= largest.amount }
-  prove every part in @breakdown { not part.amount > largest.amount }
-  prove every part in parts { @blames(part) == (3.0 * part.amount >= largest.amount) }
-  blamed = parts.filter(part => 3.0 * part.amount >= largest.amount)
-  prove 3.0 * largest.amount >= largest.amount
-  prove blamed.size > 0 and identical(blamed[0], largest)
-  blamed.map(part => part.name)
-}
-
-// Why a call was refused. It has changed nothing.
-pub type Problem =
-  | wrong_size(Int, Int)  // How many values the record has, and how many it should have.
-  | not_finite(Text)  // This dimension's value is NaN or infinite, or is too large for its scale.
-  | bad_random(F64)  // This random number isn't at least 0 and less than 1.
-
-Problem is Shown {
-  fn text(self) -> Text {
-    match self {
-      :wrong_size(given, wanted) =>
-        "the record has {given.with_noun("value", "values")}, but needs {wanted}"
-      :not_finite(name) => "{name}, divided by its scale, isn't a finite number"
-      :bad_random(number) =>
-        "a random number has to be at least 0 and less than 1, but was {number}"
-    }
-  }
-}
-
-// Why a list was refused: the position of the first record that can't be observed, counting from 0,
-// and what's wrong with it. None of the list has been observed.
-pub data ListProblem { position: Int, problem: Problem }
-
-ListProblem is Shown {
-  fn text(self) -> Text { "at position {@position} of the list, {@problem}" }
-}
 
 // A record that has been checked and scaled, with a draw for each tree if it will have a shingle.
 data Arrival { point: Point, draws: List<Draw> }
