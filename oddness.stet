@@ -4,6 +4,7 @@
 pub module
 
 part detector/settings, detector/verdict, detector/problems
+part detector/flags, detector/alarms
 
 import ./forest/bounds { Coordinate, Draw, Point }
 import ./forest/forest { Forest }
@@ -13,9 +14,6 @@ import ./window { Window }
 
 // A record that has been checked and scaled, with a draw for each tree if it will have a shingle.
 data Arrival { point: Point, draws: List<Draw> }
-
-// `age` is how many records have been observed since the alarm's own.
-data Alarm { score: F64, age: Size }
 
 pub type Detector {
   dimensions: List<Dimension>,
@@ -236,18 +234,6 @@ fn Detector.admit(edit self, take arrival: Arrival) -> Verdict {
   verdict
 }
 
-// Returns the alarm that the next flag is compared with, once this verdict has been observed.
-fn Detector.alarm_after(self, verdict: Verdict) -> Alarm? {
-  newest = if verdict.is_alarm {
-    Alarm { score: verdict.score, age: 0 }
-  } else {
-    earlier = try @alarm
-    Alarm { ..earlier, age: earlier.age + 1 }
-  }
-
-  if newest.age < @window.shingle_size - 1 { newest } else { none }
-}
-
 // Returns what `observe` would, without learning the record. It needs no random numbers, since the
 // score is an average over every way that the record could be inserted.
 pub fn Detector.assess(self, record: [F64]) -> Verdict fails Problem {
@@ -390,23 +376,8 @@ fn Detector.judge(self, shingle: [Coordinate]) -> Verdict {
 
   rank = @history.rank(score)
   is_flagged = @flags(score, rank)
-  is_repeat = @alarm is some(alarm) and score <= 2.0 * alarm.score
-  Verdict { score, breakdown, rank, is_flagged, by_age, is_alarm: is_flagged and not is_repeat }
-}
-
-// The lowest score that gets `shingle_size` times as many places.
-const spike_score = 0.25
-
-fn Detector.flags(self, score: F64, rank: Int?) -> Bool {
-  place = rank else return false
-
-  // Such a score displaces less than one record, but can still beat a history of zeros.
-  if score < 1.0 / F64(@forest.capacity) { return false }
-
-  // One spike is in `shingle_size` shingles, and their scores mustn't take up all the places.
-  place <= @flag_top
-    or (score >= spike_score and place <= i128(@flag_top) * @window.shingle_size)
-    or (@always_flag is some(threshold) and score >= threshold)
+  is_alarm = @raises_alarm(score, is_flagged)
+  Verdict { score, breakdown, rank, is_flagged, by_age, is_alarm }
 }
 
 fn Detector.to_point(self, record: [F64]) -> Point {
