@@ -5,6 +5,7 @@ pub module
 
 part detector/settings, detector/verdict, detector/problems
 part detector/flags, detector/alarms
+part detector/specs, detector/replay, detector/lemmas
 
 import ./forest/bounds { Coordinate, Draw, Point }
 import ./forest/forest { Forest }
@@ -398,144 +399,3 @@ fn Detector.to_point(self, record: [F64]) -> Point {
 }
 
 fn to_draw(number: F64) -> Draw { Draw.of(number) else fail Problem.bad_random(number) }
-
-// The claims above are written in terms of these definitions, which are never compiled.
-
-// How many more shingles have to be learned before one can be flagged.
-pub spec fn Detector.warm_up_left(self) -> Int {
-  (@forest.capacity - @forest.sample.size) + (@history.capacity - @history.scores.size)
-}
-
-internal spec fn Detector.tree_count(self) -> Int { @forest.tree_count }
-
-internal spec fn Detector.shingle_size(self) -> Int { @window.shingle_size }
-
-// Whether the next record will have a shingle.
-pub spec fn Detector.has_shingle(self) -> Bool { @window.earlier.size == @shingle_size() - 1 }
-
-// Whether the next flag will be compared with an alarm of this score, from this many records ago.
-internal spec fn Detector.remembers(self, score: F64, age: Int) -> Bool {
-  @alarm is some(alarm) and identical(alarm.score, score) and alarm.age == age
-}
-
-internal spec fn Detector.has_alarm(self) -> Bool { @alarm is not none }
-
-// How many records the next one follows, of those that its shingle needs.
-internal spec fn Detector.run_length(self) -> Int { @window.earlier.size }
-
-pub spec fn Detector.accepts(self, record: [F64]) -> Bool {
-  record.size == @dimensions.size
-    and every d, x in record { (x / @dimensions[d].scale).is_finite() }
-}
-
-// How many random numbers a record takes, if `ahead` others are observed first.
-spec fn Detector.draws_needed(self, ahead: Int) -> Int {
-  if @run_length() + ahead >= @shingle_size() - 1 { @tree_count() } else { 0 }
-}
-
-spec fn Detector.fits(self, arrival: Arrival, ahead: Int) -> Bool {
-  arrival.point.size == @dimensions.size and arrival.draws.size == @draws_needed(ahead)
-}
-
-// The random numbers that this call has taken so far, in order, if none was refused.
-spec fn draws_taken() -> [Draw] { to_draw.calls.map(call => call.result else 0.0) }
-
-spec fn draws_of(arrivals: [Arrival]) -> [Draw] { arrivals.flat_map(arrival => arrival.draws) }
-
-data Step { detector: Detector, verdict: Verdict }
-
-// What `observe` leaves and returns if it takes these numbers. It isn't a spec function, since a
-// proof would then have to show that `admit` doesn't run out of memory.
-fn Detector.after(take self, record: [F64], draws: [Draw]) -> Step? {
-  proved require draws.size == @draws_needed(0)
-
-  point = @to_point(record) catch _ { return none }
-  verdict = @admit(Arrival { point, draws })
-  Step { detector: self, verdict }
-}
-
-spec data Run { detector: Detector, verdicts: List<Verdict>, taken: Int }
-
-// The same for one record after another, where each takes the next numbers that it needs.
-spec fn Detector.one_at_a_time(self, records: [List<F64>], draws: [Draw]) -> Run? {
-  record = records.last() else return Run { detector: self, verdicts: [], taken: 0 }
-  run = try @one_at_a_time(records[..records.size - 1], draws)
-  count = run.detector.draws_needed(0)
-  if not (0 <= run.taken <= draws.size - count and count <= Size.max_items()) { return none }
-  step = try run.detector.after(record, draws[run.taken..run.taken + count])
-  Run { detector: step.detector, verdicts: run.verdicts + [step.verdict], taken: run.taken + count }
-}
-
-// Whether a part is above 0, and no other is more than three times as large.
-spec fn Verdict.blames(self, part: Contribution) -> Bool {
-  part.amount > 0.0 and every other in @breakdown { not other.amount > 3.0 * part.amount }
-}
-
-spec fn Detector.is_set_to(self, settings: Settings) -> Bool {
-  @forest.tree_count == settings.trees
-    and @forest.capacity == settings.sample_size
-    and @history.capacity == settings.history_size
-    and @flag_top == settings.flag_top
-    and identical(@always_flag, settings.always_flag)
-    and @shingle_size() == settings.shingle_size
-}
-
-spec fn Detector.is_well_split(self, verdict: Verdict) -> Bool {
-  verdict.score.is_finite()
-    and verdict.score >= 0.0
-    and identical(verdict.score, verdict.breakdown.sum(part => part.amount))
-    and verdict.breakdown.size == @dimensions.size
-    and verdict.by_age.size == @shingle_size()
-    and every d, part in verdict.breakdown {
-      part.name == @dimensions[d].name and 0.0 <= part.amount <= verdict.score
-    }
-    and every amount in verdict.by_age { 0.0 <= amount <= verdict.score }
-}
-
-// How many of the top ranks are flagged, for this score.
-spec fn Detector.places_for(self, score: F64) -> Int {
-  if score >= 0.25 { @flag_top * @shingle_size() } else { @flag_top }
-}
-
-spec fn Detector.reaches_always_flag(self, score: F64) -> Bool {
-  @always_flag is some(threshold) and score >= threshold
-}
-
-spec fn latest<T: Exact>(items: [T], count: Int) -> [T] {
-  if 0 <= count < items.size { items[items.size - count..] } else { items }
-}
-
-proof fn total_is_finite(parts: [Contribution]) {
-  require every part in parts { tree.is_amount(part.amount) }
-
-  spec total = parts.sum(part => part.amount)
-  claim 0.0 <= total <= 1e55 and every part in parts { part.amount <= total }
-
-  if parts.size > 0 { total_is_finite(parts[..parts.size - 1]) }
-}
-
-proof fn total_is_zero(parts: [Contribution]) {
-  require every part in parts { part.amount == 0.0 }
-
-  claim parts.sum(part => part.amount) == 0.0
-
-  if parts.size > 0 { total_is_zero(parts[..parts.size - 1]) }
-}
-
-proof fn whole_is_an_amount(shares: [F64]) {
-  require every share in shares { 0.0 <= share <= 1.0 }
-
-  claim tree.is_amount(shares.sum())
-
-  if shares.size > 0 { whole_is_an_amount(shares[..shares.size - 1]) }
-}
-
-proof fn draws_are_in_order(arrivals: [Arrival], at: Int) {
-  require 0 <= at < arrivals.size
-
-  spec start = draws_of(arrivals[..at]).size
-  spec end = start + arrivals[at].draws.size
-  claim draws_of(arrivals[..at + 1]).size == end
-  claim end <= draws_of(arrivals).size
-    and identical(draws_of(arrivals)[start..end], arrivals[at].draws)
-}
