@@ -4,7 +4,7 @@
 pub module
 
 part detector/settings, detector/verdict, detector/problems
-part detector/flags, detector/alarms
+part detector/arrivals, detector/scores, detector/flags, detector/alarms
 part detector/specs, detector/replay, detector/lemmas
 
 import ./forest/bounds { Coordinate, Draw, Point }
@@ -12,9 +12,6 @@ import ./forest/forest { Forest }
 import ./forest/tree
 import ./history { History }
 import ./window { Window }
-
-// A record that has been checked and scaled, with a draw for each tree if it will have a shingle.
-data Arrival { point: Point, draws: List<Draw> }
 
 pub type Detector {
   dimensions: List<Dimension>,
@@ -207,34 +204,6 @@ pub fn Detector.observe_list(edit self, records: [List<F64>], random: fn() -> F6
   verdicts
 }
 
-// Does all of observing that can be refused, for a record that has `ahead` others still to be
-// admitted before it.
-fn Detector.check(self, record: [F64], ahead: Size, random: fn() -> F64) -> Arrival {
-  point = @to_point(record)
-  count = if ahead >= @window.missing() { @forest.tree_count } else { 0 }
-  Arrival { point, draws: List.filled_by(count, _ => to_draw(random())) }
-}
-
-// Does the rest of observing, which can't fail.
-fn Detector.admit(edit self, take arrival: Arrival) -> Verdict {
-  proved require @fits(arrival, 0)
-
-  Arrival { point, draws } = take arrival
-  shingle = @window.shingle(point) else {
-    @window.add(point)
-    return @blank_verdict()
-  }
-
-  verdict = @judge(shingle)
-
-  // Scores against a part-filled sample run high, and would hide the first odd records.
-  if @forest.is_full() { @history.add(verdict.score) }
-  @forest.learn(shingle, draws)
-  @window.add(point)
-  @alarm = @alarm_after(verdict)
-  verdict
-}
-
 // Returns what `observe` would, without learning the record. It needs no random numbers, since the
 // score is an average over every way that the record could be inserted.
 pub fn Detector.assess(self, record: [F64]) -> Verdict fails Problem {
@@ -340,62 +309,3 @@ pub fn Detector.mark_gap(edit self) {
   @window.clear()
   @alarm = none
 }
-
-// The verdict on a record that has no shingle.
-fn Detector.blank_verdict(self) -> Verdict {
-  claim @is_well_split(result)
-  claim result.score == 0.0
-    and result.rank is none
-    and not result.is_flagged
-    and not result.is_alarm
-
-  breakdown = @dimensions.map(field => Contribution { name: field.name, amount: 0.0 })
-  proof total_is_zero(breakdown)
-  score = breakdown.sum(part => part.amount)
-  by_age = List.filled(@window.shingle_size, 0.0)
-  Verdict { score, breakdown, rank: none, is_flagged: false, by_age, is_alarm: false }
-}
-
-fn Detector.judge(self, shingle: [Coordinate]) -> Verdict {
-  proved require shingle.size == @forest.dimensions
-
-  claim @is_well_split(result)
-
-  // Regrouping the amounts changes how their sum rounds, so the totals are fitted to it again.
-  amounts = @forest.displacement(shingle)
-  proof whole_is_an_amount(amounts)
-  var by_dimension = @window.by_dimension(amounts)
-  forest.round_parts(edit by_dimension, amounts.sum())
-  breakdown = List.filled_by(by_dimension.size, d => {
-    Contribution { name: @dimensions[d].name, amount: by_dimension[d] }
-  })
-
-  proof total_is_finite(breakdown)
-  score = breakdown.sum(part => part.amount)
-  var by_age = @window.by_age(amounts)
-  forest.round_parts(edit by_age, score)
-
-  rank = @history.rank(score)
-  is_flagged = @flags(score, rank)
-  is_alarm = @raises_alarm(score, is_flagged)
-  Verdict { score, breakdown, rank, is_flagged, by_age, is_alarm }
-}
-
-fn Detector.to_point(self, record: [F64]) -> Point {
-  // Without these, an importer's search can't prove that a list of good records isn't refused.
-  claim succeeds == @accepts(record)
-  claim never fails :bad_random(_)
-
-  claim if succeeds { result.size == @dimensions.size }
-  claim if succeeds {
-    result.size == record.size and every d, x in result { x == record[d] / @dimensions[d].scale }
-  }
-
-  if record.size != @dimensions.size { fail Problem.wrong_size(record.size, @dimensions.size) }
-  List.filled_by(record.size, d => {
-    Coordinate.of(record[d] / @dimensions[d].scale)
-      else fail Problem.not_finite(@dimensions[d].name)
-  })
-}
-
-fn to_draw(number: F64) -> Draw { Draw.of(number) else fail Problem.bad_random(number) }
