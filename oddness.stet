@@ -1,10 +1,17 @@
 // Scores how unusual each record in a stream is, with a random cut forest over the latest records,
 // and names the dimensions that are responsible.
+//
+// This file has the detector's public calls, each with the claims that are proved of it.
 
 pub module
 
+// The types that the calls take and return.
 part detector/settings, detector/verdict, detector/problems
-part detector/arrivals, detector/lists, detector/scores, detector/flags, detector/alarms
+
+// The rules and steps that they follow.
+part detector/scores, detector/flags, detector/alarms, detector/arrivals, detector/lists
+
+// What only the proofs need.
 part detector/specs, detector/replay, detector/lemmas
 
 import ./forest/bounds { Coordinate, Draw, Point }

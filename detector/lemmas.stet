@@ -2,6 +2,26 @@
 
 part of oddness
 
+// Once the parts are sorted, comparing one with the first says whether it's to blame.
+proof fn the_largest_part_decides(verdict: Verdict, parts: [Contribution]) {
+  require parts.size > 0 and every part in parts { -parts[0].amount <= -part.amount }
+  require every part in verdict.breakdown {
+    not part.amount > 0.0 or any held in parts { identical(held, part) }
+  }
+
+  require every held in parts {
+    held.amount > 0.0 and any part in verdict.breakdown { identical(held, part) }
+  }
+
+  spec largest = parts[0].amount
+  claim every part in verdict.breakdown { not part.amount > largest }
+  claim every part in parts { verdict.blames(part) == (3.0 * part.amount >= largest) }
+  claim 3.0 * largest >= largest
+
+  prove every part in parts { part.amount <= largest }
+  prove every part in verdict.breakdown { not part.amount > largest }
+}
+
 proof fn total_is_finite(parts: [Contribution]) {
   require every part in parts { tree.is_amount(part.amount) }
 

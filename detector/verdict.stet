@@ -43,21 +43,7 @@ pub fn Verdict.culprits(self) -> List<Text> {
   }
 
   parts = @breakdown.filter(part => part.amount > 0.0).sorted_by(part => -part.amount)
-  prove every part in @breakdown {
-    not part.amount > 0.0 or any held in parts { identical(held, part) }
-  }
-
-  prove every held in parts {
-    held.amount > 0.0 and any part in @breakdown { identical(held, part) }
-  }
-
   largest = parts.first() else return []
-  prove every part in parts { -largest.amount <= -part.amount }
-  prove every part in parts { part.amount <= largest.amount }
-  prove every part in @breakdown { not part.amount > largest.amount }
-  prove every part in parts { @blames(part) == (3.0 * part.amount >= largest.amount) }
-  blamed = parts.filter(part => 3.0 * part.amount >= largest.amount)
-  prove 3.0 * largest.amount >= largest.amount
-  prove blamed.size > 0 and identical(blamed[0], largest)
-  blamed.map(part => part.name)
+  proof the_largest_part_decides(self, parts)
+  parts.filter(part => 3.0 * part.amount >= largest.amount).map(part => part.name)
 }
