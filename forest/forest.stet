@@ -39,7 +39,13 @@ pub fn Forest.displacement(self, point: [Coordinate]) -> List<F64> {
   var whole = 0.0
   is_duplicate = @trees[0].count_copies(point) > 0
   for root in @trees {
-    whole += root.add_displacement(point, edit by_dimension, is_duplicate)
+    invariant whole >= 0.0
+
+    whole += if is_duplicate {
+      root.add_duplicate_displacement(point, edit by_dimension)
+    } else {
+      root.add_displacement(point, edit by_dimension)
+    }
   }
 
   most = F64(@tree_count) * F64(@sample.size)
@@ -70,6 +76,10 @@ pub fn round_parts(edit parts: [F64], whole: F64) {
   parts[first] = remaining
 }
 
+// A point that's joining the trees or leaving them. It's a duplicate if they hold another copy of
+// it at that moment. They all hold the same points, so one tree can answer that for the rest.
+data Mover { point: read Point, is_duplicate: Bool }
+
 // Adds a point, and forgets the oldest one if the sample was full. Each tree uses one draw.
 pub fn Forest.learn(edit self, take point: Point, draws: [Draw]) {
   require draws.size == @tree_count
@@ -84,28 +94,25 @@ pub fn Forest.learn(edit self, take point: Point, draws: [Draw]) {
   oldest = if @is_full() { @sample.pop_front() } else { none }
   prove identical(
     before,
-    if oldest is some(leaving) { [leaving] + @sample.items() } else { @sample.items() },
+    if oldest is some(first) { [first] + @sample.items() } else { @sample.items() },
   )
   if @trees.is_empty() {
     @trees = List.filled(@tree_count, tree.leaf(point))
   } else {
-    // The trees all hold the same points, so one can answer for the rest.
-    is_duplicate = @trees[0].count_copies(point) > 0
-    leaves_a_twin =
-      oldest is some(leaving) and (leaving == point or @trees[0].count_copies(leaving) > 1)
+    joining = Mover { point, is_duplicate: @trees[0].count_copies(point) > 0 }
+
+    // The new point joins before the oldest leaves, so it counts as another copy if they're equal.
+    leaving = if oldest is some(first) {
+      Mover { point: first, is_duplicate: first == point or @trees[0].count_copies(first) > 1 }
+    } else {
+      none
+    }
+
     for i in 0..@trees.size {
       invariant every j in 0..i { holds_just(@trees[j], @sample.items() + [point]) }
       invariant every j in i..@trees.size { holds_just(@trees[j], before) }
 
-      turn_over(
-        edit @trees[i],
-        point,
-        draws[i],
-        is_duplicate,
-        oldest,
-        leaves_a_twin,
-        proof_only(@sample.items()),
-      )
+      turn_over(edit @trees[i], joining, draws[i], leaving, proof_only(@sample.items()))
     }
   }
 
@@ -116,28 +123,32 @@ pub fn Forest.learn(edit self, take point: Point, draws: [Draw]) {
 // proof of `learn` short, since a program that imports the package has to repeat it for a release.
 fn turn_over(
   edit root: Node,
-  point: Point,
+  joining: Mover,
   draw: Draw,
-  is_duplicate: Bool,
-  oldest: Point?,
-  leaves_a_twin: Bool,
+  leaving: Mover?,
   staying: ProofOnly<List<Point>>,
 ) {
-  proved require point.size == root.box.size and root.count < Size.largest()
+  proved require joining.point.size == root.box.size and root.count < Size.largest()
   proved require holds_just(
     root,
-    if oldest is some(leaving) { [leaving] + staying } else { staying },
+    if leaving is some(oldest) { [oldest.point] + staying } else { staying },
   )
-  proved require if is_duplicate { root.copies(point) > 0 }
-  proved require if leaves_a_twin and oldest is some(leaving) {
-    root.copies(leaving) + tree.one_if_same(leaving, point) > 1
+  proved require if joining.is_duplicate { root.copies(joining.point) > 0 }
+  proved require if leaving is some(oldest) and oldest.is_duplicate {
+    root.copies(oldest.point) + tree.one_if_same(oldest.point, joining.point) > 1
   }
 
-  claim holds_just(root, staying + [point]) and root.box.size == point.size
+  claim holds_just(root, staying + [joining.point]) and root.box.size == joining.point.size
 
   // Inserting comes first, so that a tree is never empty.
-  root.insert(point, draw, is_duplicate: is_duplicate)
-  if oldest is some(leaving) { root.remove(leaving, is_duplicate: leaves_a_twin) }
+  if joining.is_duplicate {
+    root.recount(joining.point, 1)
+  } else {
+    root.insert(joining.point, draw)
+  }
+
+  oldest = leaving else return
+  if oldest.is_duplicate { root.recount(oldest.point, -1) } else { root.remove(oldest.point) }
 }
 
 spec fn holds_just(root: Node, points: [Point]) -> Bool {

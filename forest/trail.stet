@@ -31,10 +31,10 @@ inline fn Trail.descend(edit self, edit node: Node, point: [Coordinate]) {
 }
 
 // Puts the tree back together above a node, with new counts, and leaves the root there. The boxes
-// are only fitted again if the node's was resized.
-inline fn Trail.climb(edit self, edit node: Node, is_resized: Bool) {
+// have to be refitted unless the node's is as it was.
+inline fn Trail.climb(edit self, edit node: Node, should_refit: Bool) {
   proved require @leads_to(node.box) and node.count + @count() <= Size.largest()
-  proved require is_resized or @is_fitted_to(node.box)
+  proved require should_refit or @is_fitted_to(node.box)
 
   claim node.box.size == old node.box.size and node.count == old node.count + (old self).count()
   claim every other: Point {
@@ -43,25 +43,25 @@ inline fn Trail.climb(edit self, edit node: Node, is_resized: Bool) {
 
   while @forks.pop() is some(fork) {
     invariant node.box.size == old node.box.size and @leads_to(node.box)
-    invariant is_resized or @is_fitted_to(node.box)
+    invariant should_refit or @is_fitted_to(node.box)
     invariant node.count + @count() == old node.count + (old self).count()
     invariant every other: Point {
       node.copies(other) + @copies(other) == (old node).copies(other) + (old self).copies(other)
     }
 
-    fork.close(edit node, is_resized)
+    fork.close(edit node, should_refit)
   }
 }
 
 // Puts a node in as the near child, and replaces it with the parent.
-inline fn Fork.close(take self, edit node: Node, is_resized: Bool) {
+inline fn Fork.close(take self, edit node: Node, should_refit: Bool) {
   proved require @admits(node.box) and node.count + @far().count <= Size.largest()
-  proved require is_resized or bounds.is_fitted(@box, node.box, @far().box)
+  proved require should_refit or bounds.is_fitted(@box, node.box, @far().box)
 
   spec far = (old self).far()
   claim node.count == old node.count + far.count
   claim bounds.is_fitted(node.box, old node.box, far.box)
-  claim is_resized or identical(node.box, old @box)
+  claim should_refit or identical(node.box, old @box)
   claim every other: Point {
     node.copies(other) == (old node).copies(other) + far.copies(other)
   }
@@ -70,7 +70,7 @@ inline fn Fork.close(take self, edit node: Node, is_resized: Bool) {
   var box = stale, branch = opened
   edit near = if is_left_near { branch.left } else { branch.right }
   swap(edit node, edit near)
-  if is_resized { bounds.fit(edit box, branch.left.box, branch.right.box) }
+  if should_refit { bounds.fit(edit box, branch.left.box, branch.right.box) }
   node = Node { count: branch.left.count + branch.right.count, box, branch }
 }
 

@@ -1,7 +1,7 @@
 // A random cut tree, after Guha, Mishra, Roy and Schrijvers, "Robust Random Cut Forest Based
 // Anomaly Detection on Streams" (2016). A tree is its root node, and always holds a point.
 
-part trail
+part trail, duplicates
 
 import ./bounds { Coordinate, Cut, Draw, Point, Range }
 
@@ -44,39 +44,15 @@ fn join(cut: Cut, take left: Node, take right: Node) -> Node {
   Node { count: left.count + right.count, box, branch: Box.of(Branch { cut, left, right }) }
 }
 
-// Returns how many copies of a point the tree holds.
-//
-// A duplicate is inside every box above its leaf, and adding or removing it changes none of them.
-// So the calls below can be told that a point is one, and then leave the boxes alone. Otherwise
-// each level takes time for each dimension, and rare blips make a tree as deep as it has
-// dimensions.
-pub fn Node.count_copies(self, point: [Coordinate]) -> Int {
-  require point.size == @box.size
-
-  claim result == @copies(point)
-
-  var node: read Node = self
-  while node.branch is some(branch) {
-    invariant node.box.size == point.size and node.copies(point) == @copies(point)
-    decreases node.count
-
-    node = if branch.cut.sends_left(point) { branch.left } else { branch.right }
-  }
-
-  if bounds.encloses(node.box, point) { node.count } else { 0 }
-}
-
 // Adds a point, so that the tree is distributed as one that was built from all its points at once.
 pub fn Node.insert(
   edit self,
   point: [Coordinate],
   draw: F64,
   limit: RecursionLimit = max_recursion,
-  is_duplicate: Bool = false,
 ) {
   require point.size == @box.size
   proved require @count < Size.largest()
-  proved require if is_duplicate { @copies(point) > 0 }
 
   claim @count == old @count + 1 and @box.size == point.size
   claim every other: Point {
@@ -86,7 +62,6 @@ pub fn Node.insert(
   var trail = Trail {}, rest = draw
   loop {
     invariant @box.size == point.size and trail.leads_to(@box) and trail.follows(point)
-    invariant if is_duplicate { @copies(point) > 0 and trail.is_fitted_to(@box) }
     invariant @count + trail.count() == old @count
     invariant every other: Point {
       @copies(other) + trail.copies(other) == (old self).copies(other)
@@ -95,42 +70,34 @@ pub fn Node.insert(
     decreases @count
 
     if @count <= limit {
-      @insert_recursively(point, rest, limit, is_duplicate)
+      @insert_recursively(point, rest, limit)
       break
     }
 
-    rest = @insert_here(point, rest, is_duplicate or bounds.encloses(@box, point)) else break
+    rest = @insert_here(point, rest, bounds.encloses(@box, point)) else break
     trail.descend(edit self, point)
   }
 
-  trail.climb(edit self, is_resized: not is_duplicate)
+  trail.climb(edit self, should_refit: true)
 }
 
-fn Node.insert_recursively(
-  edit self,
-  point: [Coordinate],
-  draw: F64,
-  limit: RecursionLimit,
-  is_duplicate: Bool,
-) {
+fn Node.insert_recursively(edit self, point: [Coordinate], draw: F64, limit: RecursionLimit) {
   require point.size == @box.size
   proved require @count <= limit
-  proved require if is_duplicate { @copies(point) > 0 }
   decreases limit
 
   claim @count == old @count + 1 and bounds.is_stretched(@box, old @box, point)
-  claim if is_duplicate { identical(@box, old @box) }
   claim every other: Point {
     @copies(other) == (old self).copies(other) + one_if_same(other, point)
   }
 
-  is_inside = is_duplicate or bounds.encloses(@box, point)
+  is_inside = bounds.encloses(@box, point)
   rest = @insert_here(point, draw, is_inside) else return
   if edit @branch is some(branch) {
     if branch.cut.sends_left(point) {
-      branch.left.insert_recursively(point, rest, limit - 1, is_duplicate)
+      branch.left.insert_recursively(point, rest, limit - 1)
     } else {
-      branch.right.insert_recursively(point, rest, limit - 1, is_duplicate)
+      branch.right.insert_recursively(point, rest, limit - 1)
     }
 
     prove if is_inside { bounds.is_fitted(@box, branch.left.box, branch.right.box) }
@@ -178,15 +145,9 @@ fn Node.split_off(edit self, point: [Coordinate], cut: Cut) {
 }
 
 // Removes one copy of a point that the tree holds, and that isn't its last point.
-pub fn Node.remove(
-  edit self,
-  point: [Coordinate],
-  limit: RecursionLimit = max_recursion,
-  is_duplicate: Bool = false,
-) {
+pub fn Node.remove(edit self, point: [Coordinate], limit: RecursionLimit = max_recursion) {
   require point.size == @box.size, @count > 1
   proved require @copies(point) > 0
-  proved require if is_duplicate { @copies(point) > 1 }
 
   claim @count == old @count - 1 and @box.size == point.size
   claim every other: Point {
@@ -197,7 +158,6 @@ pub fn Node.remove(
   loop {
     invariant @box.size == point.size and trail.leads_to(@box)
     invariant @count > 1 and @copies(point) > 0
-    invariant if is_duplicate { @copies(point) > 1 and trail.is_fitted_to(@box) }
     invariant @count + trail.count() == old @count
     invariant every other: Point {
       @copies(other) + trail.copies(other) == (old self).copies(other)
@@ -206,7 +166,7 @@ pub fn Node.remove(
     decreases @count
 
     if @count <= limit {
-      @remove_recursively(point, limit, is_duplicate)
+      @remove_recursively(point, limit)
       break
     }
 
@@ -214,22 +174,15 @@ pub fn Node.remove(
     trail.descend(edit self, point)
   }
 
-  trail.climb(edit self, is_resized: not is_duplicate)
+  trail.climb(edit self, should_refit: true)
 }
 
-fn Node.remove_recursively(
-  edit self,
-  point: [Coordinate],
-  limit: RecursionLimit,
-  is_duplicate: Bool,
-) {
+fn Node.remove_recursively(edit self, point: [Coordinate], limit: RecursionLimit) {
   require point.size == @box.size
   proved require 1 < @count <= limit and @copies(point) > 0
-  proved require if is_duplicate { @copies(point) > 1 }
   decreases limit
 
   claim @count == old @count - 1 and bounds.is_within(@box, old @box)
-  claim if is_duplicate { identical(@box, old @box) }
   claim every other: Point {
     @copies(other) == (old self).copies(other) - one_if_same(other, point)
   }
@@ -237,8 +190,8 @@ fn Node.remove_recursively(
   if @remove_here(point) { return }
   if edit @branch is some(branch) {
     edit child = if branch.cut.sends_left(point) { branch.left } else { branch.right }
-    child.remove_recursively(point, limit - 1, is_duplicate)
-    if not is_duplicate { bounds.fit(edit @box, branch.left.box, branch.right.box) }
+    child.remove_recursively(point, limit - 1)
+    bounds.fit(edit @box, branch.left.box, branch.right.box)
     @count -= 1
   }
 }
@@ -281,58 +234,58 @@ fn Node.collapse(edit self, keep_left: Bool) {
 // This is the paper's collusive displacement. Each cut above the point's leaf has a ratio, which is
 // the points on its far side for each one on the point's side, and the best ratio counts. So an odd
 // point can't hide among a few others like it. The ratio is credited to that cut's dimension.
-pub fn Node.add_displacement(
-  self,
-  point: [Coordinate],
-  edit by_dimension: [F64],
-  is_duplicate: Bool = false,
-) -> F64 {
+pub fn Node.add_displacement(self, point: [Coordinate], edit by_dimension: [F64]) -> F64 {
   require point.size == @box.size, by_dimension.size == @box.size, point.size > 0
   proved require every amount in by_dimension { is_amount(amount) }
-  proved require if is_duplicate { @copies(point) > 0 }
 
   claim is_amount(result) and every amount in by_dimension { is_amount(amount) }
 
   var node: read Node = self
   var reach = 1.0  // The chance that the point isn't cut off above this node.
-  var whole = 0.0, best_ratio = 0.0, best_dimension = 0
+  var whole = 0.0, best = BestCut {}
   loop {
-    invariant 0.0 <= reach <= 1.0 and 0.0 <= best_ratio <= 1e17
+    invariant 0.0 <= reach <= 1.0 and 0.0 <= best.ratio <= 1e17
     invariant node.box.size == point.size and by_dimension.size == point.size
-    invariant 0 <= best_dimension < point.size
+    invariant 0 <= best.dimension < point.size
     invariant is_amount(whole) and every amount in by_dimension { is_amount(amount) }
     decreases node.count
 
     // A new cut here would leave the point alone, with all of this node on the far side.
-    if not is_duplicate {
-      stretch = bounds.stretch(node.box, point)
-      chance = stretch.chance()
-      whole += reach * chance * max(F64(node.count), best_ratio)
-      if F64(node.count) < best_ratio {
-        by_dimension[best_dimension] += reach * chance * best_ratio
-      } else if chance > 0.0 {
-        for d, range in node.box {
-          invariant every amount in by_dimension { is_amount(amount) }
+    stretch = bounds.stretch(node.box, point)
+    chance = stretch.chance()
+    whole += reach * chance * max(F64(node.count), best.ratio)
+    if F64(node.count) < best.ratio {
+      by_dimension[best.dimension] += reach * chance * best.ratio
+    } else if chance > 0.0 {
+      for d, range in node.box {
+        invariant every amount in by_dimension { is_amount(amount) }
 
-          chance_here = range.gap(point[d], stretch.zoom) / stretch.sides
-          prove 0.0 <= chance_here <= 1.0
-          by_dimension[d] += reach * chance_here * F64(node.count)
-        }
+        chance_here = range.gap(point[d], stretch.zoom) / stretch.sides
+        prove 0.0 <= chance_here <= 1.0
+        by_dimension[d] += reach * chance_here * F64(node.count)
       }
-
-      reach *= 1.0 - chance
     }
+
+    reach *= 1.0 - chance
 
     branch = node.branch else break
     near = if branch.cut.sends_left(point) { branch.left } else { branch.right }
-    ratio = F64(node.count - near.count) / F64(near.count + 1)
-    if ratio >= best_ratio { (best_ratio, best_dimension) = (ratio, branch.cut.dimension) }
+    best.consider(branch.cut, node.count, near.count)
     node = near
   }
 
   // A duplicate is never cut off, and joins the leaf.
-  by_dimension[best_dimension] += reach * best_ratio
-  whole + reach * best_ratio
+  by_dimension[best.dimension] += reach * best.ratio
+  whole + reach * best.ratio
+}
+
+// The cut with the best ratio so far, on the way down to a point's leaf.
+data BestCut { ratio: F64 = 0.0, dimension: Int = 0 }
+
+// Takes a cut through `count` points, `near_count` of which are on the point's side.
+inline fn BestCut.consider(edit self, cut: Cut, count: Size, near_count: Size) {
+  ratio = F64(count - near_count) / F64(near_count + 1)
+  if ratio >= @ratio { self = BestCut { ratio, dimension: cut.dimension } }
 }
 
 // Whether a displacement is finite and not negative. The limit only serves the proof: a float this

@@ -94,10 +94,7 @@ test "a trail makes the same edits as recursion" (first: Spot, steps: List<Step>
   }
 }
 
-test "knowing that a point is a duplicate changes no edit or score" (
-  first: Spot,
-  steps: List<Step>,
-) {
+test "the shortcuts for duplicates change no edit or score" (first: Spot, steps: List<Step>) {
   limit = each(1, 3, 300)
   var plain = leaf(point_at(first)), told = leaf(point_at(first))
   for step in steps {
@@ -107,18 +104,25 @@ test "knowing that a point is a duplicate changes no edit or score" (
         point = point_at(spot)
         expect told.count_copies(point) == held.count(other => other == point)
 
-        var parts = [0.0; 2], told_parts = [0.0; 2]
-        whole = plain.add_displacement(point, edit parts)
-        expect told.add_displacement(point, edit told_parts, held.has(point)) == whole
-        expect told_parts == parts
+        if held.has(point) {
+          var parts = [0.0; 2], told_parts = [0.0; 2]
+          whole = plain.add_displacement(point, edit parts)
+          expect told.add_duplicate_displacement(point, edit told_parts) == whole
+          expect told_parts == parts
+        }
 
         plain.insert(point, draw)
-        told.insert(point, draw, limit, is_duplicate: held.has(point))
+        if held.has(point) {
+          told.recount(point, 1, limit)
+        } else {
+          told.insert(point, draw, limit)
+        }
       }
       :remove(pick) => if held.size > 1 {
         point = held[Int(pick) % held.size]
         plain.remove(point)
-        told.remove(point, limit, is_duplicate: held.count(other => other == point) > 1)
+        is_duplicate = held.count(other => other == point) > 1
+        if is_duplicate { told.recount(point, -1, limit) } else { told.remove(point, limit) }
       }
     }
 
