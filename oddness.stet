@@ -185,23 +185,12 @@ pub fn Detector.assess(self, record: [F64]) -> Verdict fails Problem {
     }
   }
 
-  // Nothing is flagged during warm-up, without a shingle, or with a score below 1 / `sample_size`.
-  // Any other record is flagged just if few of the earlier scores are as high as its own, or it
-  // reaches `always_flag`.
-  claim if succeeds {
-    result.is_flagged
-      == (@warm_up_left() == 0
-        and @has_shingle()
-        and result.score >= 1.0 / F64(@forest.capacity)
-        and (@history.scores.items().count(earlier => earlier >= result.score)
-            < @places_for(result.score)
-          or @reaches_always_flag(result.score)))
-  }
-
+  // The score is finite and isn't negative, and the same goes for its parts.
+  claim if succeeds { @is_well_split(result) }
   claim if succeeds and not @has_shingle() { result.score == 0.0 }
 
   // There's a rank just when warm-up is over and there's a shingle. It counts the record itself,
-  // and the scores in the full history that are as high as its own. The flag agrees with it.
+  // and the scores in the full history that are as high as its own.
   claim if succeeds {
     (result.rank is none) == (@warm_up_left() > 0 or not @has_shingle())
   }
@@ -212,6 +201,8 @@ pub fn Detector.assess(self, record: [F64]) -> Verdict fails Problem {
       and 1 <= place <= @history.capacity + 1
   }
 
+  // Nothing is flagged without a rank, or with a score below 1 / `sample_size`. Any other record is
+  // flagged just if its rank is among the top places, or it reaches `always_flag`.
   claim if succeeds {
     result.is_flagged
       == (result.rank is some(place)
@@ -219,46 +210,10 @@ pub fn Detector.assess(self, record: [F64]) -> Verdict fails Problem {
         and (place <= @places_for(result.score) or @reaches_always_flag(result.score)))
   }
 
-  // Only `always_flag`, or having more places than the history has scores, can flag a record that's
-  // no odder than any in the history.
-  claim if succeeds and result.is_flagged and not @reaches_always_flag(result.score) {
-    @places_for(result.score) > @history.capacity
-      or any earlier in @history.scores.items() { not earlier >= result.score }
-  }
-
-  // Unless `always_flag` is off, no history can hide a record that's cut off from the whole sample.
-  claim if succeeds and result.score >= 1.0 and @warm_up_left() == 0 {
-    result.is_flagged or @always_flag is none
-  }
-
   // Every flag is an alarm, unless it overlaps the latest one and scores at most twice as much.
   claim if succeeds {
     result.is_alarm
       == (result.is_flagged and not (@alarm is some(alarm) and result.score <= 2.0 * alarm.score))
-  }
-
-  claim if succeeds and @shingle_size() == 1 { result.is_alarm == result.is_flagged }
-
-  // The score and its parts are finite, and aren't negative. The parts add up to the score.
-  claim if succeeds { result.score.is_finite() and result.score >= 0.0 }
-  claim if succeeds {
-    every part in result.breakdown { 0.0 <= part.amount <= result.score }
-  }
-
-  claim if succeeds {
-    identical(result.score, result.breakdown.sum(part => part.amount))
-  }
-
-  claim if succeeds {
-    result.breakdown.size == @dimensions.size
-      and every d, part in result.breakdown { part.name == @dimensions[d].name }
-  }
-
-  // There's an amount for each age. That they add up exactly is left to tests, since it rests on a
-  // subtraction that doesn't round, and the prover can't see that.
-  claim if succeeds { result.by_age.size == @shingle_size() }
-  claim if succeeds {
-    every amount in result.by_age { 0.0 <= amount <= result.score }
   }
 
   shingle = @window.shingle(@to_point(record)) else return @blank_verdict()

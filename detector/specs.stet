@@ -53,6 +53,9 @@ spec fn Detector.is_set_to(self, settings: Settings) -> Bool {
     and @shingle_size() == settings.shingle_size
 }
 
+// Whether the score is finite and not negative, with a part for each dimension and for each age
+// that is from 0 up to it, and whether the breakdown adds up to it. That `by_age` does too is left
+// to tests, since it rests on a subtraction that doesn't round, and the prover can't see that.
 spec fn Detector.is_well_split(self, verdict: Verdict) -> Bool {
   verdict.score.is_finite()
     and verdict.score >= 0.0
