@@ -1,4 +1,5 @@
 import random
+import ./tests/helpers { Numbers }
 
 const plane = [Dimension { name: "x" }, Dimension { name: "y" }]
 const small = Settings { trees: 3, sample_size: 4, history_size: 5, flag_top: 2 }
@@ -18,15 +19,11 @@ test "the defaults are those in the README" {
 }
 
 test "with no settings, a record takes 50 random numbers, and warm-up takes 756 records" {
-  var detector = Detector(plane), records = 0, numbers = 0
+  var detector = Detector(plane), records = 0, numbers = Numbers()
   while detector.is_warming_up() {
     records += 1
-    _ = detector.observe([0.0, 0.0], () => {
-      numbers += 1
-      0.5
-    })
-
-    expect numbers == 50 * records
+    _ = detector.observe([0.0, 0.0], () => numbers.next())
+    expect numbers.taken == 50 * records
   }
 
   expect records == 756

@@ -1,9 +1,44 @@
-// Helpers for streams that have one dimension.
+// Settings, streams and helpers that several files of tests use.
 
-import oddness { Detector, Dimension, Settings, Verdict }
+import oddness { Detector, Dimension, Settings, Threshold, Verdict }
 import random
 
 pub const level = [Dimension { name: "level" }]
+
+pub const small_shingles = Settings {
+  trees: 2,
+  sample_size: 4,
+  history_size: 2,
+  flag_top: 1,
+  shingle_size: 3,
+}
+
+// Draws settings that are small enough to warm up in a few dozen records.
+pub fn small_settings(
+  always_flag: Threshold?,
+  shingle_size: Int,
+  edit rng: random.Rng,
+) -> Settings {
+  history_size = 1 + rng.below(20)
+  Settings {
+    trees: 1 + rng.below(5),
+    sample_size: 1 + rng.below(16),
+    history_size,
+    flag_top: 1 + rng.below(history_size),
+    always_flag,
+    shingle_size,
+  }
+}
+
+// A source of random numbers that counts how many have been taken.
+pub type Numbers { rng: random.Rng, pub readonly taken: Int }
+
+pub fn Numbers.new() -> Numbers { Numbers { rng: random.new(1), taken: 0 } }
+
+pub fn Numbers.next(edit self) -> F64 {
+  @taken += 1
+  @rng.float()
+}
 
 pub fn of_size(shingle_size: Int) -> Detector { Detector(level, Settings { shingle_size }) }
 

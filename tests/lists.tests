@@ -2,17 +2,15 @@
 
 import oddness { Detector, Dimension, ListProblem, Settings, Verdict }
 import random
-import ./helpers { alarms, cycling, flagged, level, observe_all, of_size, zeros }
+import ./helpers {
+  Numbers, alarms, cycling, flagged, level, observe_all, of_size, small_shingles, zeros,
+}
 
 // Observes the values as one list. Returns their verdicts, and how many random numbers that took.
 fn as_list(edit detector: Detector, values: [F64]) -> (List<Verdict>, Int) {
-  var rng = random.new(1), numbers = 0
-  verdicts = detector.observe_list(values.map(x => [x]), () => {
-    numbers += 1
-    rng.float()
-  })
-
-  (verdicts, numbers)
+  var numbers = Numbers()
+  verdicts = detector.observe_list(values.map(x => [x]), () => numbers.next())
+  (verdicts, numbers.taken)
 }
 
 test "a list gets a verdict for each record, in order" {
@@ -31,10 +29,8 @@ test "shingles and alarms carry from one list to the next" {
   expect flagged(second) == [1, 2] and alarms(second) == []
 }
 
-const small = Settings { trees: 2, sample_size: 4, history_size: 2, flag_top: 1, shingle_size: 3 }
-
 test "only the records that have a shingle take random numbers" {
-  var detector = Detector(level, small)
+  var detector = Detector(level, small_shingles)
   (nine, for_nine) = as_list(edit detector, zeros(9))
   expect for_nine == 14 and nine.find_where(verdict => verdict.rank is not none) == 8
   expect not detector.is_warming_up()

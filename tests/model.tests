@@ -1,8 +1,9 @@
 // Compares a detector with one of size 1, whose records are laid end to end by hand, and compares a
 // list with its records one at a time.
 
-import oddness { Contribution, Detector, Dimension, ListProblem, Settings, Verdict }
+import oddness { Contribution, Detector, Dimension, ListProblem, Settings, Threshold, Verdict }
 import random
+import ./helpers { small_settings }
 
 // The numbers of the records in an alarm's shingle, and its score.
 data ModelAlarm { arrivals: List<Int>, score: F64 }
@@ -72,16 +73,11 @@ fn expect_split(score: F64, amounts: [F64], modeled: [F64]) {
   }
 }
 
-fn small_settings(edit rng: random.Rng) -> Settings {
-  history_size = 1 + rng.below(10)
-  Settings {
-    trees: 1 + rng.below(4),
-    sample_size: 1 + rng.below(16),
-    history_size,
-    flag_top: 1 + rng.below(history_size),
-    always_flag: if rng.below(2) == 0 { none } else { 0.5 },
-    shingle_size: 1 + rng.below(5),
-  }
+// Draws small settings, with or without shingles and `always_flag`.
+fn any_settings(edit rng: random.Rng) -> Settings {
+  always_flag: Threshold? = if rng.below(2) == 0 { none } else { 0.5 }
+  shingle_size = 1 + rng.below(5)
+  small_settings(always_flag, shingle_size, edit rng)
 }
 
 // Returns 0, or else noise or a blip of any size, so that there are both ties and spikes.
@@ -92,7 +88,7 @@ fn next_value(spacing: Int, edit rng: random.Rng) -> F64 {
 
 test "shingles are judged as one long record would be, whatever comes between them" (seed: u32) {
   var rng = random.new(seed)
-  settings = small_settings(edit rng)
+  settings = any_settings(edit rng)
   spacing = 1 + rng.below(12)
   dimensions =
     List.filled_by(1 + rng.below(4), d => { Dimension { name: "{d}", scale: 0.1 + rng.float() } })
@@ -167,7 +163,7 @@ fn any_number(edit rng: random.Rng) -> F64 {
 test "a list ends as its records would one at a time, and takes the same numbers" (seed: u32) {
   var rng = random.new(seed)
   dimensions = [Dimension { name: "x" }, Dimension { name: "y", scale: 0.5 }]
-  var detector = Detector(dimensions, small_settings(edit rng))
+  var detector = Detector(dimensions, any_settings(edit rng))
   var single = copy detector, draws = random.new(rng.below(1000))
   var single_draws = copy draws
   for _ in 0..40 {

@@ -3,7 +3,9 @@
 import math { tau }
 import oddness { Detector, Dimension, Settings }
 import random
-import ./helpers { alarms, cycling, flagged, level, observe_all, of_size, zeros }
+import ./helpers {
+  Numbers, alarms, cycling, flagged, level, observe_all, of_size, small_shingles, zeros,
+}
 
 test "a repeat in an alternating stream is flagged with a size of 2, and missed with 1" {
   var paired = of_size(2), single = of_size(1)
@@ -28,19 +30,13 @@ test "a record that's refused or only assessed joins no shingle" {
 
 // Observes a 0. Returns how many random numbers that took, and whether it got a rank.
 fn observe_zero(edit detector: Detector) -> (Int, Bool) {
-  var numbers = 0
-  verdict = detector.observe([0.0], () => {
-    numbers += 1
-    0.5
-  })
-
-  (numbers, verdict.rank is not none)
+  var numbers = Numbers()
+  verdict = detector.observe([0.0], () => numbers.next())
+  (numbers.taken, verdict.rank is not none)
 }
 
-const small = Settings { trees: 2, sample_size: 4, history_size: 2, flag_top: 1, shingle_size: 3 }
-
 test "the first records take no random numbers, and don't count toward warm-up" {
-  var detector = Detector(level, small)
+  var detector = Detector(level, small_shingles)
   for number in 1..=12 {
     expect observe_zero(edit detector) == (if number <= 2 { 0 } else { 2 }, number >= 9)
     expect detector.is_warming_up() == (number < 8)
@@ -48,7 +44,7 @@ test "the first records take no random numbers, and don't count toward warm-up" 
 }
 
 test "a gap keeps the progress of warm-up, and the records after it add none" {
-  var detector = Detector(level, small)
+  var detector = Detector(level, small_shingles)
   for number in 1..=14 {
     if number == 6 { detector.mark_gap() }
     expect observe_zero(edit detector)
