@@ -59,74 +59,77 @@ test "a box only shrinks when the last copy of a point on its edge is removed" {
 // A removal's number picks one of the points that the tree holds.
 type Step = insert(Spot, Draw) | remove(u8)
 
-test "a tree holds just what was inserted and not removed" (first: Spot, steps: List<Step>) {
-  var tree = leaf(point_at(first)), model = List.filled(1, point_at(first))
+// A tree, and the points that it should hold.
+data Stage { tree: Node, held: List<Point> }
+
+// Takes the steps, and returns the stage at the start and after each one.
+fn replay(
+  first: Spot,
+  steps: [Step],
+  limit: RecursionLimit = max_recursion,
+  takes_shortcuts: Bool = false,
+) -> List<Stage> {
+  var tree = leaf(point_at(first)), held = List.filled(1, point_at(first))
+  var stages: List<Stage> = [Stage { tree, held }]
   for step in steps {
-    match step {
-      :insert(spot, draw) => {
-        tree.insert(point_at(spot), draw)
-        model.push(point_at(spot))
-      }
-      :remove(pick) => if model.size > 1 { tree.remove(model.remove(Int(pick) % model.size)) }
-    }
-
-    expect audit(tree).sorted() == model.sorted()
-  }
-}
-
-test "a trail makes the same edits as recursion" (first: Spot, steps: List<Step>) {
-  limit = each(1, 2, 5)
-  var recursed = leaf(point_at(first)), walked = leaf(point_at(first))
-  for step in steps {
-    match step {
-      :insert(spot, draw) => {
-        recursed.insert(point_at(spot), draw)
-        walked.insert(point_at(spot), draw, limit)
-      }
-      :remove(pick) => if recursed.count > 1 {
-        point = audit(recursed)[Int(pick) % recursed.count]
-        recursed.remove(point)
-        walked.remove(point, limit)
-      }
-    }
-
-    expect walked == recursed
-  }
-}
-
-test "the shortcuts for duplicates change no edit or score" (first: Spot, steps: List<Step>) {
-  limit = each(1, 3, 300)
-  var plain = leaf(point_at(first)), told = leaf(point_at(first))
-  for step in steps {
-    held = audit(plain)
     match step {
       :insert(spot, draw) => {
         point = point_at(spot)
-        expect told.count_copies(point) == held.count(other => other == point)
-
-        if held.has(point) {
-          var parts = [0.0; 2], told_parts = [0.0; 2]
-          whole = plain.add_displacement(point, edit parts)
-          expect told.add_duplicate_displacement(point, edit told_parts) == whole
-          expect told_parts == parts
-        }
-
-        plain.insert(point, draw)
-        if held.has(point) {
-          told.recount(point, 1, limit)
+        if takes_shortcuts and held.has(point) {
+          tree.recount(point, 1, limit)
         } else {
-          told.insert(point, draw, limit)
+          tree.insert(point, draw, limit)
         }
+
+        held.push(point)
       }
       :remove(pick) => if held.size > 1 {
-        point = held[Int(pick) % held.size]
-        plain.remove(point)
-        is_duplicate = held.count(other => other == point) > 1
-        if is_duplicate { told.recount(point, -1, limit) } else { told.remove(point, limit) }
+        point = held.remove(Int(pick) % held.size)
+        if takes_shortcuts and held.has(point) {
+          tree.recount(point, -1, limit)
+        } else {
+          tree.remove(point, limit)
+        }
       }
     }
 
-    expect told == plain
+    stages.push(Stage { tree, held })
+  }
+
+  stages
+}
+
+test "a tree holds just what was inserted and not removed" (first: Spot, steps: List<Step>) {
+  for stage in replay(first, steps) { expect audit(stage.tree).sorted() == stage.held.sorted() }
+}
+
+test "a trail makes the same edits as recursion" (first: Spot, steps: List<Step>) {
+  expect replay(first, steps, limit: each(1, 2, 5)) == replay(first, steps)
+}
+
+test "recounting a duplicate makes the same edit as inserting or removing it" (
+  first: Spot,
+  steps: List<Step>,
+) {
+  expect replay(first, steps, limit: each(1, 3, 300), takes_shortcuts: true) == replay(first, steps)
+}
+
+test "a duplicate is found, and its shortcut gives the same displacement" (
+  first: Spot,
+  steps: List<Step>,
+) {
+  for stage in replay(first, steps) {
+    Stage { tree, held } = stage
+    for spot in 0..9 {
+      point = point_at(Spot(spot))
+      expect tree.count_copies(point) == held.count(other => other == point)
+      if not held.has(point) { continue }
+
+      var parts = [0.0; 2], shortcut_parts = [0.0; 2]
+      whole = tree.add_displacement(point, edit parts)
+      expect tree.add_duplicate_displacement(point, edit shortcut_parts) == whole
+      expect shortcut_parts == parts
+    }
   }
 }
 
