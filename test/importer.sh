@@ -3,13 +3,7 @@
 # of this package's proofs without proofs/found/, so it can fail even if `stet prove` passes here.
 set -eu
 
-package=$PWD
-work=$(mktemp -d)
-trap 'rm -rf "$work"' EXIT
-
-stet new "$work/user" tool empty
-cd "$work/user"
-stet add "$package" local/oddness
+. test/new_importer.sh
 rm -f src/main.tests
 
 # Takes an example's number, and what it should print.

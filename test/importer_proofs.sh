@@ -3,11 +3,5 @@
 # it can fail even if `stet prove` passes here.
 set -eu
 
-package=$PWD
-work=$(mktemp -d)
-trap 'rm -rf "$work"' EXIT
-
-stet new "$work/user" tool empty
-cd "$work/user"
-stet add "$package" local/oddness
+. test/new_importer.sh
 stet prove deps --fresh

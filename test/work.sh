@@ -3,17 +3,17 @@
 # busy machine gets the same answer.
 set -eu
 
-# Prints the units of work that a call in tests/repeats.tests takes.
+# Prints the units of work that a call in tests/work_loads.tests takes.
 work() {
-  stet eval tests/repeats.tests --cost "$1.size" |
+  stet eval tests/work_loads.tests --cost "$1.size" |
     awk '/units of work/ { print $2; is_found = 1 } END { exit !is_found }'
 }
 
 # Each tree does the same work, so two are enough.
 for period in 360 1440; do
   for is_list in false true; do
-    pulse=$(work "warm_up(:pulse, $period, 2, $is_list)")
-    sine=$(work "warm_up(:sine, $period, 2, $is_list)")
+    pulse=$(work "warm_up_load(:pulse, $period, 2, $is_list)")
+    sine=$(work "warm_up_load(:sine, $period, 2, $is_list)")
     echo "period $period, list $is_list: the pulse takes $pulse, and the sine $sine"
     [ "$pulse" -le $((3 * sine)) ]
   done
@@ -21,7 +21,7 @@ done
 
 # Prints the work of 500 records once the sample is full, for a stream and a seed.
 steady_work() {
-  filling=$(work "keep_going(:$1, $2, 0)") && all=$(work "keep_going(:$1, $2, 500)") &&
+  filling=$(work "steady_load(:$1, $2, 0)") && all=$(work "steady_load(:$1, $2, 500)") &&
     echo $((all - filling))
 }
 

@@ -1,4 +1,4 @@
-// Checks streams that repeat themselves. test/work.sh counts the work that these take.
+// The loads that test/work.sh measures, to check that streams which repeat themselves aren't slow.
 
 import math { tau }
 import oddness { Detector, Dimension, Settings, Verdict }
@@ -8,7 +8,7 @@ import ./helpers { level }
 pub type Wave = pulse | sine
 
 // Warms up with a shingle of a quarter of the wave's period, and a sample of three periods.
-pub fn warm_up(wave: Wave, period: Int, trees: Int, is_list: Bool) -> List<Verdict> {
+pub fn warm_up_load(wave: Wave, period: Int, trees: Int, is_list: Bool) -> List<Verdict> {
   settings = Settings { trees, shingle_size: period / 4, sample_size: 3 * period }
   count = settings.sample_size + settings.history_size + settings.shingle_size - 1
   records: List<List<F64>> = List.filled_by(count, t => match wave {
@@ -25,7 +25,7 @@ pub type Stream = blips | noise
 
 // Draws some settings, and a cycle that's flat apart from a few blips and fits in the sample.
 // Observes enough to fill the sample, and then `more` records. Noise gets the same settings.
-pub fn keep_going(stream: Stream, seed: Int, more: Int) -> List<Verdict> {
+pub fn steady_load(stream: Stream, seed: Int, more: Int) -> List<Verdict> {
   var rng = random.new(seed)
   dimensions = List.filled_by(1 + rng.below(3), d => Dimension { name: "{d}" })
   shingle_size = 60 + rng.below(140)
@@ -52,7 +52,7 @@ pub fn keep_going(stream: Stream, seed: Int, more: Int) -> List<Verdict> {
 test "a pulse keeps its scores and their splits, to the last digit" {
   set_time_limit(120s)
   var digest: u64 = 0
-  for verdict in warm_up(:pulse, 360, 50, true) {
+  for verdict in warm_up_load(:pulse, 360, 50, true) {
     for x in [verdict.score, verdict.breakdown[0].amount] + verdict.by_age {
       digest = (digest *% 1_000_003) ^ x.bits()
     }
