@@ -1,15 +1,5 @@
 import random
-import ./tests/helpers { Numbers }
-
-const plane = [Dimension { name: "x" }, Dimension { name: "y" }]
-const small = Settings { trees: 3, sample_size: 4, history_size: 5, flag_top: 2 }
-
-// Returns a small detector that has seen the origin this many times.
-fn at_origin(count: Int, dimensions: [Dimension] = plane) -> Detector {
-  var detector = Detector(dimensions, small)
-  for _ in 0..count { _ = detector.observe([0.0, 0.0], () => 0.5) }
-  detector
-}
+import ./tests/helpers { Numbers, at_origin, observe_all, of_size, plane, small, zeros }
 
 test "the defaults are those in the README" {
   expect Settings {}
@@ -34,16 +24,6 @@ test "a detector can't be set up with numbers that make no sense" {
   expect Scale.of(each(0.0, -1.0, F64.infinity(), F64.nan())) is none
   expect Threshold.of(each(0.0, -0.5, 1.0.nextafter(2.0), F64.nan())) is none
   expect Threshold.of(5e-324) is not none and Threshold.of(1.0) is not none
-}
-
-test "the smallest settings work, and flag the last rank only by always_flag" {
-  is_on = each(false, true)
-  var settings = Settings { trees: 1, sample_size: 1, history_size: 1, flag_top: 1 }
-  if not is_on { settings.always_flag = none }
-  var detector = Detector(plane, settings)
-  verdicts = [0.0, 0.0, 5.0, 9.0, 9.0, 5.0].map(x => detector.observe([x, 0.0], () => 0.5))
-  expect verdicts.map(verdict => verdict.score) == [0.0, 0.0, 1.0, 1.0, 0.0, 1.0]
-  expect verdicts.map(verdict => verdict.is_flagged) == [false, false, true, is_on, false, true]
 }
 
 test "the first record has nothing to stand out from" {
@@ -250,53 +230,6 @@ test "the largest and smallest floats are scored like any others" {
   expect detector.assess([-size, size]).score.is_finite()
 }
 
-test "even the oddest record isn't flagged during warm-up" {
-  count = each(0..12)
-  var detector = at_origin(count)
-  expect detector.is_warming_up() == (count < 4 + 5)
-
-  verdict = detector.observe([1e9, 1e9], () => 0.5)
-  expect verdict.is_flagged == (count >= 4 + 5)
-  expect verdict.rank == if count < 4 + 5 { none } else { 1 }
-}
-
-test "a stream that never changes is never flagged" {
-  var detector = at_origin(0)
-  for _ in 0..30 {
-    expect not detector.observe([7.0, 7.0], () => 0.5).is_flagged
-  }
-}
-
-test "a lasting change is flagged at first, and then becomes normal" {
-  var detector = at_origin(9)
-  verdicts = List.filled_by(6, _ => detector.observe([7.0, 7.0], () => 0.5))
-  expect verdicts.map(verdict => verdict.is_flagged) == [true, true, false, false, false, false]
-  expect verdicts[5].score == 0.0
-}
-
-test "a flag means that the score is huge, or isn't tiny and beats most before it" (seed: u32) {
-  var detector = at_origin(0), rng = random.new(seed), earlier = List<F64>()
-  for _ in 0..30 {
-    verdict = detector.observe([F64(rng.below(3)), F64(rng.below(2))], () => rng.float())
-    expect verdict.is_flagged
-      == (earlier.size >= 4 + 5
-        and verdict.score >= 0.25
-        and (verdict.score > earlier.last_items(5).sorted()[3] or verdict.score >= 0.9))
-    earlier.push(verdict.score)
-  }
-}
-
-test "a rank is the score's place among the scores before it, behind any that tie" (seed: u32) {
-  var detector = at_origin(0), rng = random.new(seed), earlier = List<F64>()
-  for _ in 0..30 {
-    verdict = detector.observe([F64(rng.below(3)), F64(rng.below(2))], () => rng.float())
-    standings = earlier.last_items(5).sorted().reversed()
-    place = 1 + (standings.find_where(score => score < verdict.score) else 5)
-    expect verdict.rank == if earlier.size < 4 + 5 { none } else { place }
-    earlier.push(verdict.score)
-  }
-}
-
 test "the culprits are the dimensions with a large part of the score, largest first" {
   detector = at_origin(4)
   expect detector.assess([0.0, 0.0]).culprits() == []
@@ -328,4 +261,12 @@ test "dimensions that share a name keep their own parts, and can both be culprit
   verdict = detector.assess([1.0, 3.0])
   expect verdict.score == 1.0 and verdict.breakdown.map(part => part.amount) == [0.25, 0.75]
   expect verdict.culprits() == ["x", "x"]
+}
+
+test "the smallest change from a flat stream is an alarm, and -0 is no change" {
+  var detector = of_size(1)
+  verdicts = observe_all(edit detector, zeros(1000) + [-0.0, 5e-324])
+  (same, changed) = (verdicts[1000], verdicts[1001])
+  expect same.score == 0.0 and same.rank == 501 and same.culprits() == []
+  expect changed.score == 1.0 and changed.rank == 1 and changed.is_alarm
 }

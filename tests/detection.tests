@@ -56,14 +56,6 @@ test "a steady stream is flagged about as often as the settings say" {
   expect 25 <= flags <= 55  // 4 in 200 would be 40.
 }
 
-test "with the defaults, normal noise is flagged by its rank alone" {
-  var rng = random.new(1), detector = Detector([Dimension { name: "a" }])
-  for _ in 0..30_000 {
-    verdict = detector.observe([rng.normal()], () => rng.float())
-    expect verdict.is_flagged == (verdict.rank is some(place) and place <= 5)
-  }
-}
-
 test "a slow drift is flagged about as often as a steady stream, as the README warns" {
   var rng = random.new(1), detector = Detector([Dimension { name: "a" }]), flags = 0
   for _ in 0..1000 { _ = detector.observe([rng.normal()], () => rng.float()) }

@@ -4,6 +4,9 @@ import oddness { Detector, Dimension, Settings, Threshold, Verdict }
 import random
 
 pub const level = [Dimension { name: "level" }]
+pub const plane = [Dimension { name: "x" }, Dimension { name: "y" }]
+
+pub const small = Settings { trees: 3, sample_size: 4, history_size: 5, flag_top: 2 }
 
 pub const small_shingles = Settings {
   trees: 2,
@@ -38,6 +41,13 @@ pub fn Numbers.new() -> Numbers { Numbers { rng: random.new(1), taken: 0 } }
 pub fn Numbers.next(edit self) -> F64 {
   @taken += 1
   @rng.float()
+}
+
+// Returns a small detector that has seen the origin this many times.
+pub fn at_origin(count: Int, dimensions: [Dimension] = plane) -> Detector {
+  var detector = Detector(dimensions, small)
+  for _ in 0..count { _ = detector.observe([0.0, 0.0], () => 0.5) }
+  detector
 }
 
 pub fn of_size(shingle_size: Int) -> Detector { Detector(level, Settings { shingle_size }) }

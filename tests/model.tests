@@ -3,7 +3,7 @@
 
 import oddness { Contribution, Detector, Dimension, ListProblem, Settings, Threshold, Verdict }
 import random
-import ./helpers { small_settings }
+import ./helpers { alarms, small_settings }
 
 // The numbers of the records in an alarm's shingle, and its score.
 data ModelAlarm { arrivals: List<Int>, score: F64 }
