@@ -33,6 +33,19 @@ pub fn small_settings(
   }
 }
 
+// Draws small settings, with or without shingles and `always_flag`.
+pub fn any_settings(edit rng: random.Rng) -> Settings {
+  always_flag: Threshold? = if rng.below(2) == 0 { none } else { 0.5 }
+  shingle_size = 1 + rng.below(5)
+  small_settings(always_flag, shingle_size, edit rng)
+}
+
+// Returns 0, or else noise or a blip of any size, so that there are both ties and spikes.
+pub fn next_value(spacing: Int, edit rng: random.Rng) -> F64 {
+  if rng.below(spacing) > 0 { return 0.0 }
+  [1.0, rng.normal(), 10.0.powi(rng.below(41) - 20)][rng.below(3)]
+}
+
 // A source of random numbers that counts how many have been taken.
 pub type Numbers { rng: random.Rng, pub readonly taken: Int }
 

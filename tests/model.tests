@@ -1,9 +1,8 @@
-// Compares a detector with one of size 1, whose records are laid end to end by hand, and compares a
-// list with its records one at a time.
+// Compares a detector with one of size 1, whose records are laid end to end by hand.
 
-import oddness { Contribution, Detector, Dimension, ListProblem, Settings, Threshold, Verdict }
+import oddness { Contribution, Detector, Dimension, Settings, Verdict }
 import random
-import ./helpers { alarms, small_settings }
+import ./helpers { alarms, any_settings, next_value }
 
 // The numbers of the records in an alarm's shingle, and its score.
 data ModelAlarm { arrivals: List<Int>, score: F64 }
@@ -73,19 +72,6 @@ fn expect_split(score: F64, amounts: [F64], modeled: [F64]) {
   }
 }
 
-// Draws small settings, with or without shingles and `always_flag`.
-fn any_settings(edit rng: random.Rng) -> Settings {
-  always_flag: Threshold? = if rng.below(2) == 0 { none } else { 0.5 }
-  shingle_size = 1 + rng.below(5)
-  small_settings(always_flag, shingle_size, edit rng)
-}
-
-// Returns 0, or else noise or a blip of any size, so that there are both ties and spikes.
-fn next_value(spacing: Int, edit rng: random.Rng) -> F64 {
-  if rng.below(spacing) > 0 { return 0.0 }
-  [1.0, rng.normal(), 10.0.powi(rng.below(41) - 20)][rng.below(3)]
-}
-
 test "shingles are judged as one long record would be, whatever comes between them" (seed: u32) {
   var rng = random.new(seed)
   settings = any_settings(edit rng)
@@ -125,61 +111,5 @@ test "shingles are judged as one long record would be, whatever comes between th
     }
 
     expect detector.is_warming_up() == model.plain.is_warming_up()
-  }
-}
-
-type Outcome = observed(List<Verdict>) | refused(ListProblem)
-
-// Observes a list as a user would without the call, on a copy that's only kept if all goes well.
-fn one_at_a_time(edit detector: Detector, records: [List<F64>], source: fn() -> F64) -> Outcome {
-  var trial = copy detector, verdicts = List<Verdict>()
-  for position, record in records {
-    verdict = trial.observe(record, source) catch problem {
-      return :refused(ListProblem { position, problem })
-    }
-
-    verdicts.push(verdict)
-  }
-
-  detector = trial
-  :observed(verdicts)
-}
-
-// Returns a record for two dimensions, which is sometimes one that can't be observed.
-fn any_record(edit rng: random.Rng) -> List<F64> {
-  match rng.below(60) {
-    0 => List.filled([0, 1, 3][rng.below(3)], 0.0)
-    1 => [F64.nan(), 0.0]
-    2 => [0.0, F64.max_value()]
-    else => [next_value(2, edit rng), next_value(2, edit rng)]
-  }
-}
-
-// Returns a random number, which is sometimes out of range.
-fn any_number(edit rng: random.Rng) -> F64 {
-  if rng.below(100) == 0 { 1.0 + rng.float() } else { rng.float() }
-}
-
-test "a list ends as its records would one at a time, and takes the same numbers" (seed: u32) {
-  var rng = random.new(seed)
-  dimensions = [Dimension { name: "x" }, Dimension { name: "y", scale: 0.5 }]
-  var detector = Detector(dimensions, any_settings(edit rng))
-  var single = copy detector, draws = random.new(rng.below(1000))
-  var single_draws = copy draws
-  for _ in 0..40 {
-    if rng.below(4) == 0 {
-      detector.mark_gap()
-      single.mark_gap()
-    }
-
-    records = List.filled_by(rng.below(10), _ => any_record(edit rng))
-    outcome = Outcome.observed(
-      detector.observe_list(records, () => any_number(edit draws))
-    ) catch e {
-      Outcome.refused(e)
-    }
-
-    expect outcome == one_at_a_time(edit single, records, () => any_number(edit single_draws))
-    expect detector == single and draws.float() == single_draws.float()
   }
 }
