@@ -1,5 +1,7 @@
-// Checks that the detector finds what a person would call odd, in streams of noisy data.
+// Checks that the detector finds what a person would call odd in streams of noisy data, and that
+// README.md's warnings about what it misses are true.
 
+import math { tau }
 import oddness { Detector, Dimension, Settings }
 import random
 import ./helpers { flagged, observe_all, of_size, zeros }
@@ -38,6 +40,22 @@ test "a strange combination of normal values is flagged, and blamed on the field
 
   verdict = detector.assess([1.5, -1.5, 0.5])
   expect verdict.is_flagged and verdict.culprits().sorted() == ["a", "b"]
+}
+
+test "a wave that drops to its midline is caught in at least 25 of 30 trials" {
+  set_time_limit(120s)
+  var rng = random.new(1), caught = 0
+  for _ in 0..30 {
+    var detector = of_size(12)
+    for t in 0..1000 + rng.below(501) {
+      _ = detector.observe([(tau * F64(t) / 48.0).sin() + 0.03 * rng.normal()], () => rng.float())
+    }
+
+    verdicts = zeros(5).map(x => detector.observe([x], () => rng.float()))
+    if flagged(verdicts) != [] { caught += 1 }
+  }
+
+  expect caught >= 25
 }
 
 test "an odd record is still flagged when its twin is in the sample" {
