@@ -31,7 +31,7 @@ pub type Detector {
 }
   claim @flag_top <= @history.capacity
   claim @dimensions.size == @window.dimensions
-  claim @forest.dimensions == @window.shingle_size * @window.dimensions
+  claim @forest.axis_count == @window.shingle_size * @window.dimensions
   claim @history.scores.size == 0 or @forest.is_full()
   claim if @alarm is some(alarm) { alarm.age < @window.shingle_size - 1 and @has_shingle() }
 

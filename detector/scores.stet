@@ -6,7 +6,7 @@ part of oddness
 data Split { score: F64, breakdown: List<Contribution>, by_age: List<F64> }
 
 fn Detector.judge(self, shingle: [Coordinate]) -> Verdict {
-  proved require shingle.size == @forest.dimensions
+  proved require shingle.size == @forest.axis_count
 
   claim @is_well_split(result)
 
@@ -19,7 +19,7 @@ fn Detector.judge(self, shingle: [Coordinate]) -> Verdict {
 // Takes an amount for each value of a shingle, and totals them by dimension and by age. Regrouping
 // the amounts changes how their sum rounds, so each set of totals is fitted to it again.
 fn Detector.split(self, amounts: [F64]) -> Split {
-  proved require amounts.size == @forest.dimensions
+  proved require amounts.size == @forest.axis_count
   proved require every amount in amounts { 0.0 <= amount <= 1.0 }
 
   proof whole_is_an_amount(amounts)

@@ -1,4 +1,7 @@
 // Bounding boxes, and the random cuts that separate a point from one.
+//
+// The forest's points are shingles, so it has an axis for each value of a shingle. It knows nothing
+// of the user's dimensions.
 
 pub type Coordinate = F64 where it.is_finite()
 pub type Point = List<Coordinate>
@@ -6,25 +9,25 @@ pub type Point = List<Coordinate>
 // A random number, drawn uniformly.
 pub type Draw = F64 where 0.0 <= it < 1.0
 
-// One dimension of a bounding box. Both ends are included.
+// One axis of a bounding box. Both ends are included.
 pub data Range { low: Coordinate, high: Coordinate }
 
 // A point goes to the left of a cut if it's at or below the cut's position.
-pub data Cut { dimension: Size, position: F64 }
+pub data Cut { axis: Size, position: F64 }
 
 // What a random cut would do to a box that has been stretched to reach a point. It's chosen
 // uniformly along all the box's sides laid end to end, and separates the point if it falls in a
 // gap.
 pub data Stretch {
-  gaps: F64,   // How far the point is outside the box, summed over the dimensions.
+  gaps: F64,   // How far the point is outside the box, summed over the axes.
   sides: F64,  // The sum of the stretched box's sides, which includes the gaps.
   zoom: F64,   // What the coordinates were multiplied by, to keep those sums finite.
 }
 
 pub fn Cut.sends_left(self, point: [Coordinate]) -> Bool {
-  require @dimension < point.size
+  require @axis < point.size
 
-  point[@dimension] <= @position
+  point[@axis] <= @position
 }
 
 pub fn Range.has(self, x: Coordinate) -> Bool { @low <= x <= @high }
@@ -60,7 +63,7 @@ pub fn around(point: [Coordinate]) -> List<Range> {
 pub fn encloses(box: [Range], point: [Coordinate]) -> Bool {
   require point.size == box.size
 
-  every d in 0..box.size { box[d].has(point[d]) }
+  every axis in 0..box.size { box[axis].has(point[axis]) }
 }
 
 // Makes `box` the smallest one that holds both of the others.
@@ -69,10 +72,10 @@ pub fn fit(edit box: [Range], a: [Range], b: [Range]) {
 
   claim is_fitted(box, a, b)
 
-  for d in 0..box.size {
-    box[d] = Range {
-      low: if a[d].low < b[d].low { a[d].low } else { b[d].low },
-      high: if a[d].high > b[d].high { a[d].high } else { b[d].high },
+  for axis in 0..box.size {
+    box[axis] = Range {
+      low: if a[axis].low < b[axis].low { a[axis].low } else { b[axis].low },
+      high: if a[axis].high > b[axis].high { a[axis].high } else { b[axis].high },
     }
   }
 }
@@ -87,7 +90,7 @@ pub fn stretch(box: [Range], point: [Coordinate]) -> Stretch {
   proved require every range in box { range.low <= range.high }
 
   claim 0.0 <= result.gaps <= result.sides and result.sides.is_finite()
-  claim every d, range in box { 0.0 <= range.gap(point[d], result.zoom) <= result.gaps }
+  claim every axis, range in box { 0.0 <= range.gap(point[axis], result.zoom) <= result.gaps }
 
   actual = stretch_at(box, point, 1.0)
   if actual.sides.is_finite() { actual } else { stretch_at(box, point, zoomed_out) }
@@ -99,18 +102,18 @@ fn stretch_at(box: [Range], point: [Coordinate], zoom: F64) -> Stretch {
   proved require every range in box { range.low <= range.high }
 
   claim 0.0 <= result.gaps <= result.sides and identical(result.zoom, zoom)
-  claim every d, range in box { 0.0 <= range.gap(point[d], zoom) <= result.gaps }
+  claim every axis, range in box { 0.0 <= range.gap(point[axis], zoom) <= result.gaps }
   claim if zoom == zoomed_out { result.sides <= 1e57 }
 
   var gaps = 0.0, sides = 0.0
-  for d, range in box {
+  for axis, range in box {
     invariant 0.0 <= gaps <= sides
-    invariant every before in 0..d { 0.0 <= box[before].gap(point[before], zoom) <= gaps }
+    invariant every before in 0..axis { 0.0 <= box[before].gap(point[before], zoom) <= gaps }
 
     // A float this large is so coarse that adding another side leaves it as it is.
     invariant if zoom == zoomed_out { sides <= 1e57 }
 
-    gap = range.gap(point[d], zoom)
+    gap = range.gap(point[axis], zoom)
     side = gap + distance(range.low, range.high, zoom)
     prove 0.0 <= gap <= side
     prove gaps + gap <= sides + gap <= sides + side
@@ -138,28 +141,28 @@ pub fn separating_cut(box: [Range], point: [Coordinate], fraction: F64) -> Cut {
   Stretch { gaps, zoom, .. } = stretch(box, point)
 
   // If rounding takes the fraction past the end of the last gap, that gap is the one that's cut.
-  var dimension = 0, depth = 0.0, ahead = fraction * gaps
-  for d, range in box {
-    invariant dimension < box.size
-    invariant not box[dimension].has(point[dimension])
-      or every before in 0..d { box[before].has(point[before]) }
+  var chosen = 0, depth = 0.0, ahead = fraction * gaps
+  for axis, range in box {
+    invariant chosen < box.size
+    invariant not box[chosen].has(point[chosen])
+      or every before in 0..axis { box[before].has(point[before]) }
 
-    if range.has(point[d]) { continue }
-    gap = range.gap(point[d], zoom)
-    (dimension, depth) = (d, ahead / gap)
+    if range.has(point[axis]) { continue }
+    gap = range.gap(point[axis], zoom)
+    (chosen, depth) = (axis, ahead / gap)
     if ahead < gap { break }
     ahead -= gap
   }
 
-  range = box[dimension]
-  x = point[dimension]
+  range = box[chosen]
+  x = point[chosen]
   position = if x < range.low {
     between(x, range.low, depth)
   } else {
     between(range.high, x, depth)
   }
 
-  Cut { dimension, position }
+  Cut { axis: chosen, position }
 }
 
 // Returns the position that's a fraction of the way from low to high. It's always below high, even
@@ -177,46 +180,49 @@ fn between(low: Coordinate, high: Coordinate, fraction: F64) -> F64 {
 
 pub spec fn is_around(box: [Range], point: [Coordinate]) -> Bool {
   box.size == point.size
-    and every d, range in box { range.low == point[d] and range.high == point[d] }
+    and every axis, range in box { range.low == point[axis] and range.high == point[axis] }
 }
 
 // Whether `box` is the smallest one that holds both of the others.
 pub spec fn is_fitted(box: [Range], a: [Range], b: [Range]) -> Bool {
-  a.size == box.size and b.size == box.size and every d, range in box {
-    range.low <= a[d].low
-      and range.low <= b[d].low
-      and (range.low == a[d].low or range.low == b[d].low)
-      and range.high >= a[d].high
-      and range.high >= b[d].high
-      and (range.high == a[d].high or range.high == b[d].high)
+  a.size == box.size and b.size == box.size and every axis, range in box {
+    range.low <= a[axis].low
+      and range.low <= b[axis].low
+      and (range.low == a[axis].low or range.low == b[axis].low)
+      and range.high >= a[axis].high
+      and range.high >= b[axis].high
+      and (range.high == a[axis].high or range.high == b[axis].high)
   }
 }
 
 // Whether the cut has the point on one side, and the whole box on the other.
 pub spec fn separates(cut: Cut, box: [Range], point: [Coordinate]) -> Bool {
-  d = cut.dimension
-  d < box.size
-    and d < point.size
-    and (point[d] <= cut.position < box[d].low or box[d].high <= cut.position < point[d])
+  axis = cut.axis
+  axis < box.size
+    and axis < point.size
+    and (point[axis] <= cut.position < box[axis].low
+      or box[axis].high <= cut.position < point[axis])
 }
 
 // Whether the cut has all of one box on its left, and all of the other on its right.
 pub spec fn divides(cut: Cut, left: [Range], right: [Range]) -> Bool {
-  d = cut.dimension
-  d < left.size and d < right.size and left[d].high <= cut.position < right[d].low
+  axis = cut.axis
+  axis < left.size and axis < right.size and left[axis].high <= cut.position < right[axis].low
 }
 
 // Whether `box` is the smallest one that holds both `before` and the point.
 pub spec fn is_stretched(box: [Range], before: [Range], point: [Coordinate]) -> Bool {
-  before.size == box.size and point.size == box.size and every d, range in box {
-    range.low == (if point[d] < before[d].low { point[d] } else { before[d].low })
-      and range.high == (if point[d] > before[d].high { point[d] } else { before[d].high })
+  before.size == box.size and point.size == box.size and every axis, range in box {
+    range.low == (if point[axis] < before[axis].low { point[axis] } else { before[axis].low })
+      and range.high
+        == (if point[axis] > before[axis].high { point[axis] } else { before[axis].high })
   }
 }
 
 pub spec fn is_within(inner: [Range], outer: [Range]) -> Bool {
-  inner.size == outer.size
-    and every d, range in inner { outer[d].low <= range.low and range.high <= outer[d].high }
+  inner.size == outer.size and every axis, range in inner {
+    outer[axis].low <= range.low and range.high <= outer[axis].high
+  }
 }
 
 proof fn zooming_out_bounds(x: Coordinate) {

@@ -15,10 +15,10 @@ test "the chance of a separating cut is the gaps' share of the stretched sides" 
 
 test "cuts are spread evenly along the gaps" {
   point: Point = [-4.0, 6.0]
-  expect separating_cut(square, point, 0.0) == Cut { dimension: 0, position: -4.0 }
-  expect separating_cut(square, point, 0.25) == Cut { dimension: 0, position: -2.0 }
-  expect separating_cut(square, point, 0.5) == Cut { dimension: 1, position: 2.0 }
-  expect separating_cut(square, point, 0.875) == Cut { dimension: 1, position: 5.0 }
+  expect separating_cut(square, point, 0.0) == Cut { axis: 0, position: -4.0 }
+  expect separating_cut(square, point, 0.25) == Cut { axis: 0, position: -2.0 }
+  expect separating_cut(square, point, 0.5) == Cut { axis: 1, position: 2.0 }
+  expect separating_cut(square, point, 0.875) == Cut { axis: 1, position: 5.0 }
 }
 
 test "a box can span every float" {
@@ -33,7 +33,7 @@ test "a small gap keeps its chance beside a side that overflows" {
   box = [Range { low: -most, high: most }, Range { low: 0.0, high: 0.0 }]
   gap = each(1e10, 1.0, 1e-15)
   expect stretch(box, [0.0, gap]).chance() == gap / 2.0 / most
-  expect separating_cut(box, [0.0, gap], 0.5) == Cut { dimension: 1, position: gap / 2.0 }
+  expect separating_cut(box, [0.0, gap], 0.5) == Cut { axis: 1, position: gap / 2.0 }
 }
 
 test "neighboring floats are separated" {

@@ -2,8 +2,7 @@
 // that leaf, so it's never cut off, and adding or removing it changes only the counts.
 //
 // These calls give just what the general ones would, without looking at those boxes. That would
-// take time for each dimension at each level, and rare blips make a tree as deep as it has
-// dimensions.
+// take time for each axis at each level, and rare blips make a tree as deep as it has axes.
 
 part of tree
 
@@ -77,17 +76,17 @@ fn Node.recount_recursively(edit self, point: [Coordinate], change: Int, limit: 
 }
 
 // Does what `add_displacement` would, for a point that the tree holds.
-pub fn Node.add_duplicate_displacement(self, point: [Coordinate], edit by_dimension: [F64]) -> F64 {
-  require point.size == @box.size, by_dimension.size == @box.size, point.size > 0
-  proved require @copies(point) > 0 and every amount in by_dimension { is_amount(amount) }
+pub fn Node.add_duplicate_displacement(self, point: [Coordinate], edit by_axis: [F64]) -> F64 {
+  require point.size == @box.size, by_axis.size == @box.size, point.size > 0
+  proved require @copies(point) > 0 and every amount in by_axis { is_amount(amount) }
 
-  claim is_amount(result) and every amount in by_dimension { is_amount(amount) }
+  claim is_amount(result) and every amount in by_axis { is_amount(amount) }
 
   var node: read Node = self
   var best = BestCut {}
   while node.branch is some(branch) {
     invariant node.box.size == point.size
-    invariant 0.0 <= best.ratio <= 1e17 and 0 <= best.dimension < point.size
+    invariant 0.0 <= best.ratio <= 1e17 and 0 <= best.axis < point.size
     decreases node.count
 
     near = if branch.cut.sends_left(point) { branch.left } else { branch.right }
@@ -95,7 +94,7 @@ pub fn Node.add_duplicate_displacement(self, point: [Coordinate], edit by_dimens
     node = near
   }
 
-  by_dimension[best.dimension] += best.ratio
+  by_axis[best.axis] += best.ratio
   best.ratio
 }
 

@@ -6,33 +6,33 @@ import ./tree { Node }
 pub type Positive = Int where it >= 1
 
 pub type Forest {
-  pub readonly dimensions: Positive,
+  pub readonly axis_count: Positive,
   pub readonly tree_count: Positive,
   pub readonly capacity: Positive,
   pub readonly sample: Deque<Point>,  // The oldest point is first.
   trees: List<Node>,                  // There are none until the first point arrives.
 }
-  claim @sample.size <= @capacity and every point in @sample.items() { point.size == @dimensions }
+  claim @sample.size <= @capacity and every point in @sample.items() { point.size == @axis_count }
   claim @trees.size == if @sample.size == 0 { 0 } else { @tree_count }
   // Every tree holds the sample and nothing else, with each point as often as the sample has it.
   claim every root in @trees {
-    root.box.size == @dimensions and holds_just(root, @sample.items())
+    root.box.size == @axis_count and holds_just(root, @sample.items())
   }
 
-pub fn Forest.new(dimensions: Positive, tree_count: Positive, capacity: Positive) -> Forest {
-  Forest { dimensions, tree_count, capacity, sample: Deque(), trees: [] }
+pub fn Forest.new(axis_count: Positive, tree_count: Positive, capacity: Positive) -> Forest {
+  Forest { axis_count, tree_count, capacity, sample: Deque(), trees: [] }
 }
 
 pub fn Forest.is_full(self) -> Bool { @sample.size == @capacity }
 
-// Returns the share of the sample that the point would displace, split by dimension.
+// Returns the share of the sample that the point would displace, split by axis.
 pub fn Forest.displacement(self, point: [Coordinate]) -> List<F64> {
-  require point.size == @dimensions
+  require point.size == @axis_count
 
-  claim result.size == @dimensions and every amount in result { 0.0 <= amount <= 1.0 }
+  claim result.size == @axis_count and every amount in result { 0.0 <= amount <= 1.0 }
 
-  var by_dimension = List.filled(@dimensions, 0.0)
-  if @sample.is_empty() { return by_dimension }
+  var by_axis = List.filled(@axis_count, 0.0)
+  if @sample.is_empty() { return by_axis }
 
   // The whole is added up on its own. The parts round differently for each way of splitting it, and
   // their sum would break the ties that ranks depend on.
@@ -42,16 +42,16 @@ pub fn Forest.displacement(self, point: [Coordinate]) -> List<F64> {
     invariant whole >= 0.0
 
     whole += if is_duplicate {
-      root.add_duplicate_displacement(point, edit by_dimension)
+      root.add_duplicate_displacement(point, edit by_axis)
     } else {
-      root.add_displacement(point, edit by_dimension)
+      root.add_displacement(point, edit by_axis)
     }
   }
 
   most = F64(@tree_count) * F64(@sample.size)
-  for edit amount in by_dimension { amount /= most }
-  round_parts(edit by_dimension, min(whole / most, 1.0))  // Only rounding can take it past 1.
-  by_dimension
+  for edit amount in by_axis { amount /= most }
+  round_parts(edit by_axis, min(whole / most, 1.0))  // Only rounding can take it past 1.
+  by_axis
 }
 
 // Takes parts that add up to the whole apart from rounding, and makes their sum from the left
@@ -83,7 +83,7 @@ data Mover { point: read Point, is_duplicate: Bool }
 // Adds a point, and forgets the oldest one if the sample was full. Each tree uses one draw.
 pub fn Forest.learn(edit self, take point: Point, draws: [Draw]) {
   require draws.size == @tree_count
-  proved require point.size == @dimensions
+  proved require point.size == @axis_count
 
   spec before = old @sample.items()
   claim identical(

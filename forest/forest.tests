@@ -31,8 +31,8 @@ test "rounded parts add up exactly, and hardly move" (seed: u32) {
   var rounded = copy parts
   round_parts(edit rounded, whole)
   expect rounded.sum() == whole
-  for d, part in parts {
-    expect (rounded[d] - part).abs() <= if part == 0.0 { 0.0 } else { 1e-14 * whole }
+  for i, part in parts {
+    expect (rounded[i] - part).abs() <= if part == 0.0 { 0.0 } else { 1e-14 * whole }
   }
 }
 

@@ -113,7 +113,7 @@ spec fn Trail.is_fitted_to(self, box: [Range]) -> Bool {
 spec fn Trail.follows(self, point: [Coordinate]) -> Bool {
   every fork in @forks {
     cut = fork.branch.cut
-    cut.dimension < point.size and fork.is_left_near == (point[cut.dimension] <= cut.position)
+    cut.axis < point.size and fork.is_left_near == (point[cut.axis] <= cut.position)
   }
 }
 

@@ -229,25 +229,25 @@ fn Node.collapse(edit self, keep_left: Bool) {
 }
 
 // Returns how much the point would displace if it were inserted, averaged over every draw, and adds
-// each dimension's part of that to `by_dimension`.
+// each axis's part of that to `by_axis`.
 //
 // This is the paper's collusive displacement. Each cut above the point's leaf has a ratio, which is
 // the points on its far side for each one on the point's side, and the best ratio counts. So an odd
-// point can't hide among a few others like it. The ratio is credited to that cut's dimension.
-pub fn Node.add_displacement(self, point: [Coordinate], edit by_dimension: [F64]) -> F64 {
-  require point.size == @box.size, by_dimension.size == @box.size, point.size > 0
-  proved require every amount in by_dimension { is_amount(amount) }
+// point can't hide among a few others like it. The ratio is credited to that cut's axis.
+pub fn Node.add_displacement(self, point: [Coordinate], edit by_axis: [F64]) -> F64 {
+  require point.size == @box.size, by_axis.size == @box.size, point.size > 0
+  proved require every amount in by_axis { is_amount(amount) }
 
-  claim is_amount(result) and every amount in by_dimension { is_amount(amount) }
+  claim is_amount(result) and every amount in by_axis { is_amount(amount) }
 
   var node: read Node = self
   var reach = 1.0  // The chance that the point isn't cut off above this node.
   var whole = 0.0, best = BestCut {}
   loop {
     invariant 0.0 <= reach <= 1.0 and 0.0 <= best.ratio <= 1e17
-    invariant node.box.size == point.size and by_dimension.size == point.size
-    invariant 0 <= best.dimension < point.size
-    invariant is_amount(whole) and every amount in by_dimension { is_amount(amount) }
+    invariant node.box.size == point.size and by_axis.size == point.size
+    invariant 0 <= best.axis < point.size
+    invariant is_amount(whole) and every amount in by_axis { is_amount(amount) }
     decreases node.count
 
     // A new cut here would leave the point alone, with all of this node on the far side.
@@ -255,14 +255,14 @@ pub fn Node.add_displacement(self, point: [Coordinate], edit by_dimension: [F64]
     chance = stretch.chance()
     whole += reach * chance * max(F64(node.count), best.ratio)
     if F64(node.count) < best.ratio {
-      by_dimension[best.dimension] += reach * chance * best.ratio
+      by_axis[best.axis] += reach * chance * best.ratio
     } else if chance > 0.0 {
-      for d, range in node.box {
-        invariant every amount in by_dimension { is_amount(amount) }
+      for axis, range in node.box {
+        invariant every amount in by_axis { is_amount(amount) }
 
-        chance_here = range.gap(point[d], stretch.zoom) / stretch.sides
+        chance_here = range.gap(point[axis], stretch.zoom) / stretch.sides
         prove 0.0 <= chance_here <= 1.0
-        by_dimension[d] += reach * chance_here * F64(node.count)
+        by_axis[axis] += reach * chance_here * F64(node.count)
       }
     }
 
@@ -275,17 +275,17 @@ pub fn Node.add_displacement(self, point: [Coordinate], edit by_dimension: [F64]
   }
 
   // A duplicate is never cut off, and joins the leaf.
-  by_dimension[best.dimension] += reach * best.ratio
+  by_axis[best.axis] += reach * best.ratio
   whole + reach * best.ratio
 }
 
 // The cut with the best ratio so far, on the way down to a point's leaf.
-data BestCut { ratio: F64 = 0.0, dimension: Int = 0 }
+data BestCut { ratio: F64 = 0.0, axis: Int = 0 }
 
 // Takes a cut through `count` points, `near_count` of which are on the point's side.
 inline fn BestCut.consider(edit self, cut: Cut, count: Size, near_count: Size) {
   ratio = F64(count - near_count) / F64(near_count + 1)
-  if ratio >= @ratio { self = BestCut { ratio, dimension: cut.dimension } }
+  if ratio >= @ratio { self = BestCut { ratio, axis: cut.axis } }
 }
 
 // Whether a displacement is finite and not negative. The limit only serves the proof: a float this
@@ -296,7 +296,7 @@ pub spec fn is_amount(amount: F64) -> Bool { 0.0 <= amount <= 1e36 }
 pub spec fn Node.copies(self, point: [Coordinate]) -> Int {
   claim 0 <= result <= @count
   claim if result > 0 {
-    point.size == @box.size and every d, range in @box { range.low <= point[d] <= range.high }
+    point.size == @box.size and every axis, range in @box { range.low <= point[axis] <= range.high }
   }
 
   if @branch is some(branch) {
@@ -313,7 +313,7 @@ pub spec fn one_if_same(a: [Coordinate], b: [Coordinate]) -> Int {
 }
 
 pub spec fn is_same(a: [Coordinate], b: [Coordinate]) -> Bool {
-  a.size == b.size and every d, x in a { x == b[d] }
+  a.size == b.size and every axis, x in a { x == b[axis] }
 }
 
 // Lists the points in the leaves beneath this node, with each as often as it's held.
@@ -328,20 +328,20 @@ pub spec fn Node.points(self) -> [Point] {
 }
 
 // Every node's count and box match the points beneath it exactly, including duplicates.
-pub proof fn matches_its_points(node: Node, point: Point, d: Int) {
-  require 0 <= d < node.box.size
+pub proof fn matches_its_points(node: Node, point: Point, axis: Int) {
+  require 0 <= axis < node.box.size
 
   claim node.count == node.points().size
   claim node.copies(point) == node.points().count(held => is_same(held, point))
 
   // No point is outside the box, and some point is on each of its faces.
-  claim every held in node.points() { node.box[d].low <= held[d] <= node.box[d].high }
+  claim every held in node.points() { node.box[axis].low <= held[axis] <= node.box[axis].high }
 
-  claim any held in node.points() { held[d] == node.box[d].low }
-  claim any held in node.points() { held[d] == node.box[d].high }
+  claim any held in node.points() { held[axis] == node.box[axis].low }
+  claim any held in node.points() { held[axis] == node.box[axis].high }
 
   if node.branch is some(branch) {
-    matches_its_points(branch.left, point, d)
-    matches_its_points(branch.right, point, d)
+    matches_its_points(branch.left, point, axis)
+    matches_its_points(branch.right, point, axis)
   }
 }

@@ -17,16 +17,16 @@ fn audit(node: Node) -> List<Point> {
   var points = List<Point>()
   if node.branch is some(branch) {
     (left, right) = (audit(branch.left), audit(branch.right))
-    expect left.all(point => point[branch.cut.dimension] <= branch.cut.position)
-    expect right.all(point => point[branch.cut.dimension] > branch.cut.position)
+    expect left.all(point => point[branch.cut.axis] <= branch.cut.position)
+    expect right.all(point => point[branch.cut.axis] > branch.cut.position)
     points = left + right
   } else {
     points = List.filled(node.count, node.box.map(range => range.low))
   }
 
   expect node.count == points.size and node.count > 0
-  for d, range in node.box {
-    column = points.map(point => point[d])
+  for axis, range in node.box {
+    column = points.map(point => point[axis])
     expect column.min() == range.low and column.max() == range.high
   }
 
@@ -158,7 +158,7 @@ fn expect_even_root_cuts(make: fn() -> Node) {
   for _ in 0..8000 {
     tree = make()
     cut = tree.branch?.cut else panic("the tree has distinct points")
-    hits[6 * cut.dimension + (cut.position.to_int() else panic("the cut is in the box"))] += 1
+    hits[6 * cut.axis + (cut.position.to_int() else panic("the cut is in the box"))] += 1
   }
 
   expect hits.all(count => 880 < count < 1120)  // That's four standard deviations.
@@ -183,10 +183,10 @@ test "a point that has been removed doesn't bias the cuts" {
 
 // Returns the parts of a displacement, and checks the whole against them.
 fn displacement(tree: Node, point: [Coordinate]) -> List<F64> {
-  var by_dimension = List.filled(point.size, 0.0)
-  whole = tree.add_displacement(point, edit by_dimension)
-  expect (whole - by_dimension.sum()).abs() <= 1e-13 * whole
-  by_dimension
+  var by_axis = List.filled(point.size, 0.0)
+  whole = tree.add_displacement(point, edit by_axis)
+  expect (whole - by_axis.sum()).abs() <= 1e-13 * whole
+  by_axis
 }
 
 test "a point displaces everything that it's cut off from" {
@@ -203,16 +203,16 @@ test "a twin in the tree only halves an odd point's displacement" {
   expect displacement(tree, [0.0, 7.0]) == [0.0, 5.0]
 }
 
-// Lists the dimension and the ratio of each cut above a point that's in the tree, deepest first.
+// Lists the axis and the ratio of each cut above a point that's in the tree, deepest first.
 fn cuts_above(node: Node, point: Point) -> List<(Int, F64)> {
   branch = node.branch else return []
-  (near, far) = if point[branch.cut.dimension] <= branch.cut.position {
+  (near, far) = if point[branch.cut.axis] <= branch.cut.position {
     (branch.left, branch.right)
   } else {
     (branch.right, branch.left)
   }
 
-  cuts_above(near, point) + [(Int(branch.cut.dimension), F64(far.count) / F64(near.count))]
+  cuts_above(near, point) + [(Int(branch.cut.axis), F64(far.count) / F64(near.count))]
 }
 
 // This follows the paper's definition: really insert the point, and measure the tree.
@@ -221,8 +221,8 @@ fn displacement_by_inserting(tree: Node, point: Point, trials: Int) -> List<F64>
   for trial in 0..trials {
     var grown = copy tree
     grown.insert(point, (F64(trial) + 0.5) / F64(trials))
-    (dimension, ratio) = cuts_above(grown, point).max_by(cut => cut.1) else continue
-    means[dimension] += ratio / F64(trials)
+    (axis, ratio) = cuts_above(grown, point).max_by(cut => cut.1) else continue
+    means[axis] += ratio / F64(trials)
   }
 
   means
@@ -239,37 +239,39 @@ test "the displacement is the mean of what real insertions displace" {
   tree = grow(points, edit rng)
   point: Point = each(points[0], points[13], [10.5, 1.0], [-2.0, 6.0], [0.5, 1.5])
   measured = displacement_by_inserting(tree, point, 1000)
-  for d, expected in displacement(tree, point) { expect (measured[d] - expected).abs() < 0.03 }
+  for axis, expected in displacement(tree, point) {
+    expect (measured[axis] - expected).abs() < 0.03
+  }
 }
 
 // Goes through every place where the point could land. Each gives its chance times its best ratio
-// to that ratio's dimension. `above` has the dimension and ratio of each cut so far, deepest first.
+// to that ratio's axis. `above` has the axis and ratio of each cut so far, deepest first.
 fn displacement_by_cases(node: Node, point: Point, above: List<(Int, F64)> = []) -> List<F64> {
-  sides = List.filled_by(point.size, d => node.box[d].high - node.box[d].low)
-  stretched = List.filled_by(point.size, d => {
-    max(node.box[d].high, point[d]) - min(node.box[d].low, point[d])
+  sides = List.filled_by(point.size, axis => node.box[axis].high - node.box[axis].low)
+  stretched = List.filled_by(point.size, axis => {
+    max(node.box[axis].high, point[axis]) - min(node.box[axis].low, point[axis])
   })
 
   var means = List.filled(point.size, 0.0)
   if node.branch is some(branch) {
-    (near, far) = if point[branch.cut.dimension] <= branch.cut.position {
+    (near, far) = if point[branch.cut.axis] <= branch.cut.position {
       (branch.left, branch.right)
     } else {
       (branch.right, branch.left)
     }
 
-    cut = (Int(branch.cut.dimension), F64(far.count) / F64(near.count + 1))
+    cut = (Int(branch.cut.axis), F64(far.count) / F64(near.count + 1))
     below = displacement_by_cases(near, point, [cut] + above)
     means = below.map(mean => mean * sides.sum() / stretched.sum())
   } else if stretched.sum() == 0.0 {
-    if above.max_by(cut => cut.1) is some((dimension, ratio)) { means[dimension] = ratio }
+    if above.max_by(cut => cut.1) is some((axis, ratio)) { means[axis] = ratio }
     return means
   }
 
-  for d in 0..point.size {
-    cuts: List<(Int, F64)> = [(d, F64(node.count))] + above
-    (dimension, ratio) = cuts.max_by(cut => cut.1) else panic("there's a new cut")
-    means[dimension] += ratio * (stretched[d] - sides[d]) / stretched.sum()
+  for axis in 0..point.size {
+    cuts: List<(Int, F64)> = [(axis, F64(node.count))] + above
+    (credited, ratio) = cuts.max_by(cut => cut.1) else panic("there's a new cut")
+    means[credited] += ratio * (stretched[axis] - sides[axis]) / stretched.sum()
   }
 
   means
@@ -278,7 +280,7 @@ fn displacement_by_cases(node: Node, point: Point, above: List<(Int, F64)> = [])
 test "the displacement is exact, in large trees and for points just outside a box" (seed: u32) {
   var rng = random.new(seed)
 
-  // The first dimension has a long tail, the second has noise or none, and the last has few values.
+  // The first axis has a long tail, the second has noise or none, and the last has few values.
   noise = F64(rng.below(2))
   points: List<Point> = List.filled_by(1 + rng.below(400), _ => {
     [(2.0 * rng.normal()).exp().floor(), noise * rng.normal(), F64(rng.below(3))]
@@ -288,6 +290,6 @@ test "the displacement is exact, in large trees and for points just outside a bo
   for offset in [0.0, 1e-6, 0.01, 1.0, 100.0] {
     point: Point = points[rng.below(points.size)].map(x => Coordinate(x + offset * rng.normal()))
     exact = displacement_by_cases(tree, point)
-    for d, amount in displacement(tree, point) { expect (amount - exact[d]).abs() < 1e-10 }
+    for axis, amount in displacement(tree, point) { expect (amount - exact[axis]).abs() < 1e-10 }
   }
 }
