@@ -1,6 +1,6 @@
 // The latest scores, which a new one is ranked against.
 
-import ./forest/forest { Positive }
+import ./arithmetic { Positive }
 
 pub type History { pub readonly capacity: Positive, pub readonly scores: Deque<F64> }
   claim @scores.size <= @capacity

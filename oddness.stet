@@ -14,6 +14,7 @@ part detector/scores, detector/flags, detector/alarms, detector/arrivals, detect
 // What only the proofs need.
 part detector/specs, detector/replay, detector/lemmas
 
+import ./arithmetic { round_parts }
 import ./forest/bounds { Coordinate, Draw, Point }
 import ./forest/forest { Forest }
 import ./forest/tree

@@ -1,7 +1,7 @@
 // The latest records, which are laid end to end with a new one to make its shingle.
 
+import ./arithmetic { Positive }
 import ./forest/bounds { Coordinate, Point }
-import ./forest/forest { Positive }
 
 pub type Window {
   pub readonly dimensions: Positive,

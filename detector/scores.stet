@@ -24,7 +24,7 @@ fn Detector.split(self, amounts: [F64]) -> Split {
 
   proof whole_is_an_amount(amounts)
   var by_dimension = @window.by_dimension(amounts)
-  forest.round_parts(edit by_dimension, amounts.sum())
+  round_parts(edit by_dimension, amounts.sum())
   breakdown = List.filled_by(by_dimension.size, d => {
     Contribution { name: @dimensions[d].name, amount: by_dimension[d] }
   })
@@ -32,7 +32,7 @@ fn Detector.split(self, amounts: [F64]) -> Split {
   proof total_is_finite(breakdown)
   score = breakdown.sum(part => part.amount)
   var by_age = @window.by_age(amounts)
-  forest.round_parts(edit by_age, score)
+  round_parts(edit by_age, score)
   Split { score, breakdown, by_age }
 }
 

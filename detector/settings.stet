@@ -2,7 +2,7 @@
 
 part of oddness
 
-pub type Positive = forest.Positive
+pub type Positive = arithmetic.Positive
 pub type Scale = F64 where it.is_finite() and it > 0.0
 pub type Threshold = F64 where 0.0 < it <= 1.0
 

@@ -1,9 +1,8 @@
 // Several random cut trees over one rolling sample of points.
 
+import ../arithmetic { Positive, round_parts }
 import ./bounds { Coordinate, Draw, Point }
 import ./tree { Node }
-
-pub type Positive = Int where it >= 1
 
 pub type Forest {
   pub readonly axis_count: Positive,
@@ -52,28 +51,6 @@ pub fn Forest.displacement(self, point: [Coordinate]) -> List<F64> {
   for edit amount in by_axis { amount /= most }
   round_parts(edit by_axis, min(whole / most, 1.0))  // Only rounding can take it past 1.
   by_axis
-}
-
-// Takes parts that add up to the whole apart from rounding, and makes their sum from the left
-// exact. A part of 0 stays 0.
-pub fn round_parts(edit parts: [F64], whole: F64) {
-  proved require whole >= 0.0 and whole.is_finite() and every part in parts { part >= 0.0 }
-
-  claim every part in parts { 0.0 <= part <= whole }
-
-  first = parts.find_where(part => part > 0.0) else return
-  var remaining = whole
-  for d in reverse first + 1..parts.size {
-    invariant 0.0 <= remaining <= whole
-    invariant every i, part in parts { 0.0 <= part and (part <= whole or first <= i < d) }
-
-    // One of these two subtractions is exact, so `before + parts[d]` gives back `remaining`.
-    before = max(remaining - parts[d], 0.0)
-    parts[d] = remaining - before
-    remaining = before
-  }
-
-  parts[first] = remaining
 }
 
 // A point that's joining the trees or leaving them. It's a duplicate if they hold another copy of
