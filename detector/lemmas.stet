@@ -22,6 +22,8 @@ proof fn the_largest_part_decides(verdict: Verdict, parts: [Contribution]) {
   prove every part in verdict.breakdown { not part.amount > largest }
 }
 
+// The limit only serves the proof: a float as large as 1e55 is so coarse that adding an amount,
+// which is at most 1e36, leaves it as it is. So no number of parts can take the total past it.
 proof fn total_is_finite(parts: [Contribution]) {
   require every part in parts { tree.is_amount(part.amount) }
 

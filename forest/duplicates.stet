@@ -85,8 +85,7 @@ pub fn Node.add_duplicate_displacement(self, point: [Coordinate], edit by_axis: 
   var node: read Node = self
   var best = BestCut {}
   while node.branch is some(branch) {
-    invariant node.box.size == point.size
-    invariant 0.0 <= best.ratio <= 1e17 and 0 <= best.axis < point.size
+    invariant node.box.size == point.size and best.is_in_range(point.size)
     decreases node.count
 
     near = if branch.cut.sends_left(point) { branch.left } else { branch.right }

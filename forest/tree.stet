@@ -48,7 +48,7 @@ fn join(cut: Cut, take left: Node, take right: Node) -> Node {
 pub fn Node.insert(
   edit self,
   point: [Coordinate],
-  draw: F64,
+  draw: Draw,
   limit: RecursionLimit = max_recursion,
 ) {
   require point.size == @box.size
@@ -59,7 +59,7 @@ pub fn Node.insert(
     @copies(other) == (old self).copies(other) + one_if_same(other, point)
   }
 
-  var trail = Trail {}, rest = draw
+  var trail = Trail {}, fraction: F64 = draw
   loop {
     invariant @box.size == point.size and trail.leads_to(@box) and trail.follows(point)
     invariant @count + trail.count() == old @count
@@ -70,18 +70,18 @@ pub fn Node.insert(
     decreases @count
 
     if @count <= limit {
-      @insert_recursively(point, rest, limit)
+      @insert_recursively(point, fraction, limit)
       break
     }
 
-    rest = @insert_here(point, rest, bounds.encloses(@box, point)) else break
+    fraction = @insert_here(point, fraction, bounds.encloses(@box, point)) else break
     trail.descend(edit self, point)
   }
 
   trail.climb(edit self, should_refit: true)
 }
 
-fn Node.insert_recursively(edit self, point: [Coordinate], draw: F64, limit: RecursionLimit) {
+fn Node.insert_recursively(edit self, point: [Coordinate], fraction: F64, limit: RecursionLimit) {
   require point.size == @box.size
   proved require @count <= limit
   decreases limit
@@ -92,7 +92,7 @@ fn Node.insert_recursively(edit self, point: [Coordinate], draw: F64, limit: Rec
   }
 
   is_inside = bounds.encloses(@box, point)
-  rest = @insert_here(point, draw, is_inside) else return
+  rest = @insert_here(point, fraction, is_inside) else return
   if edit @branch is some(branch) {
     if branch.cut.sends_left(point) {
       branch.left.insert_recursively(point, rest, limit - 1)
@@ -107,27 +107,28 @@ fn Node.insert_recursively(edit self, point: [Coordinate], draw: F64, limit: Rec
 }
 
 // Adds the point if it's cut off at this node, or is a duplicate of this leaf. Otherwise it belongs
-// in a child, and this returns the draw to use there.
+// in a child, and this returns the fraction to use there.
 //
 // The paper draws a new number at each level. One is enough, since a uniform draw is still uniform
-// within whichever side of a chance it fell on, and can be stretched out for the next choice.
-inline fn Node.insert_here(edit self, point: [Coordinate], draw: F64, is_inside: Bool) -> F64? {
+// within whichever side of a chance it fell on, and can be stretched out for the next choice. The
+// fraction starts as the draw, but it isn't a Draw, since stretching can round it up to 1.
+inline fn Node.insert_here(edit self, point: [Coordinate], fraction: F64, is_inside: Bool) -> F64? {
   proved require point.size == @box.size and @count < Size.largest()
   proved require is_inside == bounds.encloses(@box, point)
 
   if is_inside {
-    if @branch is not none { return draw }
+    if @branch is not none { return fraction }
     @count += 1
     return none
   }
 
   chance = bounds.stretch(@box, point).chance()
-  if @branch is none or draw < chance {
-    @split_off(point, bounds.separating_cut(@box, point, draw / chance))
+  if @branch is none or fraction < chance {
+    @split_off(point, bounds.separating_cut(@box, point, fraction / chance))
     return none
   }
 
-  (draw - chance) / (1.0 - chance)
+  (fraction - chance) / (1.0 - chance)
 }
 
 // Makes the point a sibling of all that this node holds.
@@ -244,9 +245,8 @@ pub fn Node.add_displacement(self, point: [Coordinate], edit by_axis: [F64]) -> 
   var reach = 1.0  // The chance that the point isn't cut off above this node.
   var whole = 0.0, best = BestCut {}
   loop {
-    invariant 0.0 <= reach <= 1.0 and 0.0 <= best.ratio <= 1e17
+    invariant 0.0 <= reach <= 1.0 and best.is_in_range(point.size)
     invariant node.box.size == point.size and by_axis.size == point.size
-    invariant 0 <= best.axis < point.size
     invariant is_amount(whole) and every amount in by_axis { is_amount(amount) }
     decreases node.count
 
@@ -286,6 +286,11 @@ data BestCut { ratio: F64 = 0.0, axis: Int = 0 }
 inline fn BestCut.consider(edit self, cut: Cut, count: Size, near_count: Size) {
   ratio = F64(count - near_count) / F64(near_count + 1)
   if ratio >= @ratio { self = BestCut { ratio, axis: cut.axis } }
+}
+
+// A ratio is no more than a count, and a count is at most 2^56, which is under 1e17.
+spec fn BestCut.is_in_range(self, axis_count: Int) -> Bool {
+  0.0 <= @ratio <= 1e17 and 0 <= @axis < axis_count
 }
 
 // Whether a displacement is finite and not negative. The limit only serves the proof: a float this
