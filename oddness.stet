@@ -169,7 +169,7 @@ pub fn Detector.observe_list(edit self, records: [List<F64>], random: fn() -> F6
   // They're all checked before the first edit. Keeping a copy of the detector to go back to would
   // make a short list slow.
   arrivals = @check_all(records, random)
-  @admit_all(arrivals, proof_only(records))
+  @admit_all(arrivals, records)
 }
 
 // Returns what `observe` would, without learning the record. It needs no random numbers, since the

@@ -21,17 +21,25 @@ fn Detector.check_all(self, records: [List<F64>], random: fn() -> F64) -> List<A
   arrivals
 }
 
+// `records` are what the arrivals were made from, and only the proof reads them. The claims repeat
+// some of `observe_list`'s, which keeps short the proof that an importer's release has to repeat.
 fn Detector.admit_all(
   edit self,
   take arrivals: List<Arrival>,
-  records: ProofOnly<List<List<F64>>>,
+  records: [List<F64>],
 ) -> List<Verdict> {
   proved require arrivals.size == records.size and every record in records { @accepts(record) }
   proved require every i, held in arrivals { identical(held.point, @to_point(records[i])) }
   proved require every i, held in arrivals { @fits(held, i) }
 
-  spec checked = arrivals
-  spec draws = draws_of(arrivals)
+  spec checked = old arrivals
+  spec draws = draws_of(checked)
+  claim result.size == records.size and (result.size > 0 or identical(self, old self))
+  claim (old self).one_at_a_time(records, draws) is some(run)
+    and identical(result, run.verdicts)
+    and identical(self, run.detector)
+    and run.taken == draws.size
+
   var verdicts = List<Verdict>()
   for position, arrival in take arrivals {
     invariant (old self).one_at_a_time(records[..position], draws) is some(run)
