@@ -6,17 +6,26 @@ set -eu
 . test/new_importer.sh
 rm -f src/main.tests
 
-# Takes an example's number, and what it should print.
-check_example() {
+# Takes an example's number and a line to put above it, and makes that the program.
+use_example() {
+  echo "$2" > src/main.stet
   awk -v wanted="$1" '
     /^```/ { is_code = ($0 == "```stet" && ++seen == wanted); next }
     is_code
-  ' "$package/README.md" > src/main.stet
-  stet release
+  ' "$package/README.md" >> src/main.stet
+}
 
-  printed=$(out/main)
-  echo "$printed"
-  [ "$printed" = "$2" ]
+# Takes an example's number, and what it should print. It's released as shown, and then with the
+# line that README.md suggests for a program that mustn't crash.
+check_example() {
+  for line in "" "must only panic explicitly"; do
+    use_example "$1" "$line"
+    stet release
+
+    printed=$(out/main)
+    echo "$printed"
+    [ "$printed" = "$2" ]
+  done
 }
 
 check_example 1 "odd: cpu and requests"

@@ -99,3 +99,14 @@ test "a sensor that sticks at its usual value isn't flagged, even with shingles"
   verdicts = observe_all(edit detector, List.filled_by(1000, _ => rng.normal()) + zeros(1000))
   expect flagged(verdicts).all(number => number < 1012)
 }
+
+test "tosses of a fair coin raise alarms in bursts, with tiny scores" {
+  set_time_limit(120s)
+  var rng = random.new(2), detector = of_size(1)
+  verdicts = observe_all(edit detector, List.filled_by(20_756, _ => F64(rng.below(2))))[756..]
+  expect verdicts.all(verdict => verdict.score < 0.01)
+
+  // 5 in 500 would be 200 in all.
+  counts = verdicts.chunks(500).map(chunk => chunk.count(verdict => verdict.is_alarm))
+  expect 250 <= counts.sum() <= 450 and counts.any(count => count >= 20) and counts.has(0)
+}
