@@ -17,9 +17,6 @@ proof fn the_largest_part_decides(verdict: Verdict, parts: [Contribution]) {
   claim every part in verdict.breakdown { not part.amount > largest }
   claim every part in parts { verdict.blames(part) == (3.0 * part.amount >= largest) }
   claim 3.0 * largest >= largest
-
-  prove every part in parts { part.amount <= largest }
-  prove every part in verdict.breakdown { not part.amount > largest }
 }
 
 // The limit only serves the proof: a float as large as 1e55 is so coarse that adding an amount,

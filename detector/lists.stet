@@ -5,6 +5,7 @@ part of oddness
 fn Detector.check_all(self, records: [List<F64>], random: fn() -> F64) -> List<Arrival> {
   var arrivals = List<Arrival>()
   for position, record in records {
+    // The records so far are good, and each has the arrival that `admit_all` needs.
     invariant arrivals.size == position
     invariant every i in 0..position { @accepts(records[i]) }
     invariant every i, held in arrivals { identical(held.point, @to_point(records[i])) }

@@ -41,6 +41,7 @@ pub fn Node.recount(
 
   var trail = Trail {}
   while @count > limit and @branch is not none {
+    // The trail and this node still make up the whole tree, and every box on the trail fits.
     invariant @box.size == point.size and trail.leads_to(@box) and trail.is_fitted_to(@box)
     invariant @copies(point) == (old self).copies(point)
     invariant @count + trail.count() == old @count
